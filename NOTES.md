@@ -1,0 +1,14 @@
+# Notes
+
+## Open questions about the spec
+- **When "may" a torn write have happened?** A power cut can also drop a write whole, which leaves two sound slots and a lost pick. So the weaver is told whenever a slot is damaged, and also whenever the last run didn't end with the weaver quitting. That takes one more save at the start of each run and one at its end.
+- **What counts as a changed draft?** Any change to the file's bytes, even in a comment. Asking once too often costs less than weaving from the wrong place.
+- **What if there's no bookmark yet?** The program asks there too, since a missing file may be a lost bookmark or a mistyped name, and the cloth may be half woven.
+
+## Rules that must always hold
+1. The treadles that I'm shown are the ones my draft has at that pick, with all its repeats written out.
+2. A pick is on the disk before I'm shown it, and a power cut at any moment costs me one pick at most.
+3. When a pick may have been lost, I'm told to check the cloth.
+4. My latest save wins, even if it was a step backward.
+5. If both slots are damaged or my draft has changed, I'm asked for my place, and nothing is written until I answer.
+6. A second copy of the program can't move my bookmark.
