@@ -1,0 +1,102 @@
+// A draft's picks and repeats, and how to find one pick among them. Repeats are never written out,
+// so a draft takes no more memory than its text, however much cloth it makes.
+part proofs/draft
+
+pub type Treadle = Int where it >= 1
+pub type Times = Int where it >= 1
+
+// One row of weaving: the treadles to press together, and a note such as the weft's color.
+pub data Pick { treadles: List<Treadle>, note: Text = "" }
+
+pub type Item = pick(Pick) | repeat(Repeat)
+
+// Items to weave in order. `size` is the number of picks that they make.
+pub type Sequence { items: List<Item> = [], pub readonly size: Size = 0 }
+  claim @size == @items.sum(item => item.size())
+
+pub type Repeat { name: Text, body: Sequence, times: Times, size: Size }
+  claim @size == @times * @body.size
+
+// How far a pick is through one of the repeats around it. Both numbers count from 1.
+pub data Progress { name: Text, round: Int, rounds: Int, pick: Int, picks_per_round: Int }
+
+// A pick, and the repeats around it from the outermost in.
+pub data Place { pick: Pick, repeats: List<Progress> = [] }
+
+// The number of picks doesn't fit in a Size.
+pub data TooManyPicks {}
+
+// The picks in the order that they're woven, with every repeat written out in full.
+pub spec fn written_out(items: [Item]) -> [Pick] { items.flat_map(item => picks_of(item)) }
+
+pub spec fn picks_of(item: Item) -> [Pick] {
+  match item {
+    :pick(pick) => [pick]
+    :repeat(repeat) => repeated(repeat.body.items.flat_map(inner => picks_of(inner)), repeat.times)
+  }
+}
+
+pub spec fn repeated(picks: [Pick], times: Int) -> [Pick] {
+  if times <= 0 { [] } else { picks + repeated(picks, times - 1) }
+}
+
+fn Item.size(self) -> Size {
+  match self {
+    :pick(_) => 1
+    :repeat(repeat) => repeat.size
+  }
+}
+
+pub fn Repeat.new(name: Str, take body: Sequence, times: Times) -> Repeat {
+  size = Size.of(times.checked_mul(body.size) else fail TooManyPicks {}) else fail TooManyPicks {}
+  Repeat { name, body, times, size }
+}
+
+pub fn Sequence.new() -> Sequence { Sequence {} }
+
+pub fn Sequence.add(edit self, take item: Item) {
+  @size = Size.of(@size + item.size()) else fail TooManyPicks {}
+  @items.push(item)
+}
+
+// Finds the pick that comes after `woven` others.
+pub fn Sequence.locate(self, woven: Size) -> Place {
+  require woven < @size
+  claim result.pick == written_out(@items)[woven]
+
+  var offset = woven
+  for index, item in @items {
+    invariant offset == woven - @items[..index].sum(done => done.size())
+
+    proof item_in_context(@items, index, offset)
+    if offset < item.size() {
+      return match item {
+        :pick(pick) => Place { pick }
+        :repeat(repeat) => repeat.locate(offset)
+      }
+    }
+
+    offset -= item.size()
+  }
+
+  never
+}
+
+fn Repeat.locate(self, woven: Size) -> Place {
+  require woven < @size
+  claim result.pick == repeated(written_out(@body.items), @times)[woven]
+
+  proof size_is_right(@body)
+  proof repeated_wraps(written_out(@body.items), @times, woven)
+  offset = woven % @body.size
+  var place = @body.locate(offset)
+  place.repeats.insert(0, Progress {
+    name: @name,
+    round: woven / @body.size + 1,
+    rounds: @times,
+    pick: offset + 1,
+    picks_per_round: @body.size,
+  })
+
+  place
+}
