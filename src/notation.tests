@@ -1,0 +1,84 @@
+// Returns every pick of a draft in order, as in "1+3 2".
+fn woven(text: Str) -> Text {
+  picks = parse(text)
+  List
+    .filled_by(picks.size, index => picks.locate(index).pick.treadles.map(n => "{n}").join("+"))
+    .join(" ")
+}
+
+fn mistake(text: Str) -> Text {
+  _ = parse(text) catch e { return "{e.line}:{e.column} {e.message}" }
+  "no mistake"
+}
+
+test "picks, repeats and comments" {
+  expect woven("1 2+4 12") == "1 2+4 12"
+  expect woven("1 + 3 x2 2x2") == "1+3 1+3 2 2"
+  expect woven("[1 [2 3] x2] x2 [4]") == "1 2 3 2 3 1 2 3 2 3 4"
+  expect woven("\u{feff}# hem: [5] x9\r\n1 # 2\r\n[ # a: b\r\n3]x2\r\n") == "1 3 3"
+}
+
+test "names and notes" {
+  place = parse(`[ 2/2 twill : [bård: 1+2 "red, #4 [thick]" x3]] 3`).locate(1)
+  expect place.pick == Pick { treadles: [1, 2], note: "red, #4 [thick]" }
+  expect place.repeats.map(repeat => repeat.name) == ["2/2 twill", "bård", ""]
+  expect woven(`[1 "weft: red" 2] x2`) == "1 2 1 2"
+}
+
+test "a mistake is reported where it is" {
+  expect mistake("# nothing") == "1:10 the draft has no picks"
+  expect mistake("1\n [2 [3]") == "2:2 this [ has no ] after it"
+  expect mistake("1 ] 2") == "1:3 this ] has no [ before it"
+  expect mistake("1 [hem:] x2") == "1:3 this repeat has no picks"
+  expect mistake("1, 2") == "1:2 expected a treadle's number"
+  expect mistake("1+") == "1:3 expected a treadle's number"
+  expect mistake("1 x2 x3") == "1:6 expected a treadle's number"
+  expect mistake("1+2+1") == "1:5 this pick has treadle 1 twice"
+  expect mistake("0") == "1:1 numbers start at 1"
+  expect mistake("1 x0") == "1:4 numbers start at 1"
+  expect mistake("[1 2] x\n3") == "1:8 expected a number straight after the x"
+  expect mistake("1 \"red\n2 \"blue\"") == "1:3 this note isn't closed on its line"
+  expect mistake("1 x99999999999999999999") == "1:4 this number is too large"
+  expect mistake("[1 x9999999999] x9999999999") == "1:28 this makes more picks than can be counted"
+}
+
+test "repeats nest 100 deep" {
+  expect woven("[".repeat(100) + "7" + "]".repeat(100)) == "7"
+  expect mistake("[".repeat(101) + "7" + "]".repeat(101))
+    == "1:102 repeats can be nested 100 deep at most"
+}
+
+type Small = Int where 1 <= it <= 3
+type Stroke = pick(Small, Small) | open | close(Small)
+type Strokes = List<Stroke> where it.size <= 14
+
+// The model writes each repeat out as soon as it's closed.
+test "a generated draft matches its picks written out by hand" (strokes: Strokes) {
+  var text = "9", picks: List<Text> = ["9"], starts = List<Size>()
+  for stroke in strokes {
+    match stroke {
+      :pick(left, right) => {
+        text += " {left}+{right + 3}"
+        picks.push("{left}+{right + 3}")
+      }
+      :open => {
+        text += " [name: 8"
+        starts.push(picks.size)
+        picks.push("8")
+      }
+      :close(times) => if starts.pop() is some(start) {
+        text += "] x{times}"
+        round = copy picks[start..]
+        for _ in 1..times { picks.extend(round) }
+      }
+    }
+  }
+
+  expect woven(text + "]".repeat(starts.size)) == picks.join(" ")
+}
+
+test "a damaged draft is read or refused" (position: u8, replacement: Char) {
+  text = "[hem: 1+3 \"red\" x2 [4 5] x3] x2 # end\n6"
+  at = Int(position) % text.size
+  _ = mistake("{text[..at]}{replacement}{text[at + 1..]}")
+}
