@@ -1,0 +1,93 @@
+import io
+import system { FakeDisk }
+
+with Fs, Disk, FileInfo, FileControl = FakeDisk.new()
+
+fn save_all(places: [Size]) {
+  var bookmark = Bookmark.open("mark")
+  for woven in places { bookmark.save(Mark { fingerprint: 7, woven }) }
+}
+
+fn saved_place() -> Size? { Bookmark.open("mark").slots.newest()?.mark.woven }
+
+test "a new bookmark is empty" {
+  bookmark = Bookmark.open("mark")
+  expect bookmark.was_empty and bookmark.slots == Slots {}
+}
+
+test "each save goes to the older slot, and outlasts a power cut" {
+  save_all([5, 6, 7, 6])
+  Disk.restart(each(0..10))
+  expect Fs.files["mark"].size == 8192
+  expect decode(Fs.files["mark"][..4096])?.mark.woven == 7
+  expect decode(Fs.files["mark"][4096..])?.mark.woven == 6
+  expect saved_place() == 6
+}
+
+test "the lock keeps a second copy out until the first has gone" {
+  first = Bookmark.open("mark")
+  expect Bookmark.open("mark") fails InUse {}
+  _ = take first
+  expect Bookmark.open("mark").was_empty
+}
+
+test "a power cut in a save leaves that place or the one before" {
+  save_all([5, 6])
+  Disk.garbles_torn_writes = each(false, true)
+  Disk.power_loss_after = each(0..6)
+  is_saved = {
+    save_all([7])
+    true
+  } catch _ {
+    false
+  }
+
+  Disk.restart(each(0..20))
+  expect saved_place() == 7 or (saved_place() == 6 and not is_saved)
+}
+
+test "a slot that can't be read counts as damaged" {
+  save_all([5, 6, 7])
+  Disk.read_at.answer_next(:failed(:other))
+  expect Bookmark.open("mark").slots.first is none
+  expect saved_place() == 7
+}
+
+test "a file that's cut short keeps its first slot" {
+  save_all([5, 6])
+  Fs.files["mark"].truncate(5000)
+  expect saved_place() == 5
+  save_all([4])
+  expect saved_place() == 4 and not Bookmark.open("mark").slots.has_damage()
+}
+
+test "the next run doesn't build on a save whose flush failed" {
+  save_all([5, 6])
+  var bookmark = Bookmark.open("mark")
+  Disk.failing_syncs = each(1, 2)
+  expect bookmark.save(Mark { fingerprint: 7, woven: 7 }) fails io.Error { reason: :other, .. }
+  _ = take bookmark
+
+  expect saved_place() == 6
+  save_all([7])
+  Disk.restart(each(0..10))
+  expect saved_place() == 7 and not Bookmark.open("mark").slots.has_damage()
+}
+
+test "a first save whose flush failed can be made again" {
+  var bookmark = Bookmark.open("mark")
+  Disk.failing_syncs = 1
+  expect bookmark.save(Mark { fingerprint: 7, woven: 0 }) fails io.Error { reason: :other, .. }
+  _ = take bookmark
+
+  save_all([0, 1])
+  Disk.restart(each(0..10))
+  expect saved_place() == 1 and not Bookmark.open("mark").slots.has_damage()
+}
+
+test "a save fails if the file was removed or replaced" {
+  save_all([5, 6])
+  var bookmark = Bookmark.open("mark")
+  if each(false, true) { io.remove("mark") } else { io.save("mark", io.read("mark")) }
+  expect bookmark.save(Mark { fingerprint: 7, woven: 7 }) fails io.Error { reason: :changed, .. }
+}
