@@ -39,6 +39,7 @@ fn read_slot(file: io.File, slot: Slot) -> Save? {
 // Makes `mark` the newest save, on the disk itself. Don't save again after a failure.
 pub fn Bookmark.save(edit self, mark: Mark) {
   claim if succeeds { @slots.newest() is some(save) and save.mark == mark }
+  claim if fails { @slots == old @slots }
 
   // The newest sound slot is never touched.
   claim before io.File.write_at(_, at, block) {

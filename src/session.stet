@@ -1,0 +1,132 @@
+// One run at the loom: where the weaver is, and what each of their commands does and saves.
+import ./bookmark { Bookmark }
+import ./draft { Sequence }
+import ./opening { Position, Question }
+import ./slots { Mark, Slots }
+
+pub type State = asking(Question) | weaving(Position)
+
+pub type Command =
+  | forward
+  | back
+  | clear_warning        // The weaver has checked the cloth.
+  | choose(woven: Size)  // The answer to a Question.
+  | quit
+
+pub type Session {
+  pub readonly picks: Sequence,
+  pub readonly state: State,
+  fingerprint: u64,
+  bookmark: Bookmark,
+}
+  // The place that the weaver sees is in the draft, and is the newest one saved.
+  claim if @state is :weaving(position) {
+    position.woven <= @picks.size and is_saved(@bookmark.slots, @fingerprint, position.woven)
+  }
+
+spec fn is_saved(slots: Slots, fingerprint: u64, woven: Int) -> Bool {
+  slots.newest() is some(save) and save.mark.fingerprint == fingerprint and save.mark.woven == woven
+}
+
+pub fn Session.start(take picks: Sequence, fingerprint: u64, take bookmark: Bookmark) -> Session {
+  spec begins =
+    opening.decide(old bookmark.slots, old bookmark.was_empty, fingerprint, old picks.size)
+  claim if succeeds {
+    match begins {
+      :ask(question) => result.state == :asking(question)
+      :resume(position) => result.state == :weaving(position)
+    }
+  }
+
+  claim before Bookmark.save(_, mark) {
+    begins is :resume(position) and mark.woven == position.woven
+  }
+
+  // From here on, the bookmark shows that a run is under way.
+  claim if succeeds and begins is :resume(_) {
+    result.bookmark.slots.newest()?.mark.has_quit == false
+  }
+
+  state: State = match opening.decide(bookmark.slots, bookmark.was_empty, fingerprint, picks.size) {
+    :ask(question) => :asking(question)
+    :resume(position) => {
+      bookmark.save(Mark { fingerprint, woven: position.woven })
+      :weaving(position)
+    }
+  }
+
+  Session { picks, state, fingerprint, bookmark }
+}
+
+// A command that makes no sense in the current state does nothing. If a save fails, the state stays
+// as it was, and the session has to end.
+pub fn Session.perform(edit self, command: Command) {
+  claim if fails { @state == old @state }
+
+  // While there's a question, only an answer saves anything or ends it.
+  claim if old @state is :asking(_) and command is not :choose(_) {
+    Bookmark.save never called and @state == old @state
+  }
+
+  claim if succeeds
+      and old @state is :asking(_)
+      and command is :choose(woven)
+      and woven < @picks.size {
+    @state == :weaving(Position { woven })
+  }
+
+  // A step moves one pick unless the draft ends there, and only the weaver clears a warning.
+  claim if succeeds and old @state is :weaving(was) {
+    @state is :weaving(now)
+      and now.woven == match command {
+        :forward => min(was.woven + 1, @picks.size)
+        :back => max(was.woven - 1, 0)
+        :clear_warning | :choose(_) | :quit => was.woven
+      }
+      and (now.doubt == was.doubt or command is :clear_warning)
+  }
+
+  // No save is over a pick away from the one before it, so losing one can't cost more.
+  claim before Bookmark.save(_, mark) {
+    if old @state is :weaving(was) { (mark.woven - was.woven).abs() <= 1 }
+  }
+
+  // Only a quit with no warning on the screen spares the next run a warning.
+  claim before Bookmark.save(_, mark) {
+    if mark.has_quit {
+      command is :quit and old @state is :weaving(was) and was.doubt is none
+    }
+  }
+
+  :weaving(position) = @state else {
+    if command is :choose(woven) and woven < @picks.size { @choose(woven) }
+    return
+  }
+
+  match command {
+    :forward => if position.woven < @picks.size {
+      @move_to(Position { ..position, woven: position.woven + 1 })
+    }
+    :back => if position.woven > 0 { @move_to(Position { ..position, woven: position.woven - 1 }) }
+    :clear_warning => @state = :weaving(Position { ..position, doubt: none })
+    :choose(_) => {}
+    :quit => if position.doubt is none {
+      @bookmark.save(Mark { fingerprint: @fingerprint, woven: position.woven, has_quit: true })
+    }
+  }
+}
+
+fn Session.choose(edit self, woven: Size) {
+  require @state is :asking(_), woven < @picks.size
+
+  // The place goes in both slots, so that neither is left damaged or in another draft.
+  @bookmark.save(Mark { fingerprint: @fingerprint, woven })
+  @move_to(Position { woven })
+}
+
+fn Session.move_to(edit self, position: Position) {
+  require position.woven <= @picks.size
+
+  @bookmark.save(Mark { fingerprint: @fingerprint, woven: position.woven })
+  @state = :weaving(position)
+}
