@@ -1,33 +1,118 @@
-// loom DRAFT
+// loom DRAFT BOOKMARK
 //
-// Reads a weaving draft, and says how many picks it has.
+// Shows a handweaver the next pick of a draft, and keeps their place in a bookmark file.
 import cli
+import crc
 import io
+import screen_io { ScreenIo }
 import system
+import tasks
+import terminal
+import extra/term_ui as ui
+import ./bookmark { Bookmark }
 import ./draft { Sequence }
 import ./notation
+import ./session { Command, Session }
+import ./view
 
-// Counts the picks in a weaving draft.
-data Options { draft: cli.File }
+// Keeps your place in a weaving draft.
+data Options {
+  draft: cli.File,     // the text file of treadlings
+  bookmark: cli.File,  // where your place is saved: a name that ends in .bookmark
+}
 
-Options is cli.Cli { draft as "DRAFT" }
+Options is cli.Cli { draft as "DRAFT", bookmark as "BOOKMARK" }
+
+// How long a save that's under way has to finish after a signal.
+const grace = 5s
 
 type Failure { message: Text }
 
-fn read_draft(file: cli.File) -> Sequence {
-  text = io.read_text(file.path()) catch e { fail Failure { message: "can't read the draft: {e}" } }
+// Returns the picks, and a fingerprint of the text that they came from.
+fn read_draft(path: Path) -> (Sequence, u64) {
+  text = io.read_text(path) catch e { fail Failure { message: "can't read the draft: {e}" } }
 
-  notation.parse(text) catch e {
-    fail Failure { message: "{file.text()}, line {e.line}, column {e.column}: {e.message}" }
+  picks = notation.parse(text) catch e {
+    fail Failure { message: "{path.display()}, line {e.line}, column {e.column}: {e.message}" }
   }
+
+  (picks, crc.crc64(0, text))
+}
+
+// Any other file would look like a damaged bookmark, and an answer would then overwrite it.
+fn check_bookmark_name(options: Options) {
+  if not options.bookmark.text().ends_with(".bookmark") {
+    fail Failure { message: "the bookmark's name has to end in .bookmark" }
+  }
+
+  if io.is_same_file(options.draft.path(), options.bookmark.path()) {
+    fail Failure { message: "the bookmark and the draft are the same file" }
+  }
+}
+
+fn start(options: Options) -> Session {
+  (picks, fingerprint) = read_draft(options.draft.path())
+  {
+    check_bookmark_name(options)
+    Session.start(picks, fingerprint, Bookmark.open(options.bookmark.path()))
+  } catch e {
+    fail match e {
+      Failure(failure) => failure
+      bookmark.InUse(_) => Failure { message: "another copy is using {options.bookmark.text()}" }
+      io.Error(cause) => Failure { message: "can't use the bookmark: {cause}" }
+    }
+  }
+}
+
+fn perform(edit current: Session, command: Command) {
+  // A signal mustn't cancel a save halfway.
+  tasks.uncanceled(forever, () => current.perform(command)) catch cause {
+    var message = "can't save the bookmark: {cause}."
+    if current.state is :weaving(position) {
+      message += " The last place saved was pick {position.woven + 1}."
+    }
+
+    fail Failure { message }
+  }
+}
+
+// The screen is painted after the view has run, so a step is on the disk before it's shown.
+fn weave(title: Str, edit current: Session) -> Failure? {
+  var typed = "", failure: Failure? = none
+  _ = ui.run_without_undo(ui.Options { uses_mouse: false }, (edit provider) => {
+    with ui.View = edit provider {
+      if view.show(title, current.picks, current.state, edit typed) is some(command) {
+        perform(edit current, command) catch e { failure = e }
+        if command is :quit or failure is not none { ui.quit() }
+      }
+    }
+  })
+
+  failure
+}
+
+fn run(options: Options) {
+  // This comes first, so that a run which can't show anything leaves the bookmark alone.
+  if not (Terminal.is_terminal(:input) and Terminal.is_terminal(:output)) {
+    fail Failure { message: "this needs a terminal" }
+  }
+
+  var current = start(options), failure: Failure? = none
+  (_, signal) = terminal.full_screen(grace, screen => with ScreenIo = screen.io() {
+    failure = weave(options.draft.text(), edit current)
+  }) catch e {
+    fail Failure { message: "can't use the terminal: {e}" }
+  }
+
+  if signal is some(received) { Signals.exit_with_signal(received) }
+  if failure is some(unsaved) { fail unsaved }
 }
 
 fn main() -> u8 {
   options = cli.read<Options>("loom") catch e { return cli.report(e) }
-  picks = read_draft(options.draft) catch failure {
+  run(options) catch failure {
     return io.report(1, "loom: {system.unquoted_line(failure.message)}")
   }
 
-  Console.print(picks.size.with_noun("pick", "picks"))
   0
 }

@@ -1,0 +1,138 @@
+// The screen and its keys. It changes nothing in the session, and returns the command to perform.
+import extra/term_ui as ui
+import extra/tui { Key, Style }
+import ./draft { Pick, Progress, Sequence }
+import ./opening { Doubt, Position, Question }
+import ./session { Command, State }
+
+// A foot pedal that turns pages sends the arrows or the page keys.
+const forward_keys: List<Key> = [:char(' '), :right, :down, :page_down]
+const back_keys: List<Key> = [:backspace, :left, :up, :page_up]
+
+const strong = Style { bold: true }
+const faint = Style { dim: true }
+const alarm = Style { color: :yellow, bold: true }
+
+// `typed` holds the digits of an answer that hasn't been entered yet.
+pub fn show(title: Str, picks: Sequence, state: State, edit typed: Text) -> Command? {
+  ui.column(padding: (1, 0), () => match state {
+    :asking(question) => draw_question(title, picks, question, typed)
+    :weaving(position) => draw_weaving(title, picks, position)
+  })
+
+  if ui.is_pressed(:char('q')) or ui.is_pressed(:char('c'), mods: :ctrl) { return :quit }
+
+  match state {
+    :asking(_) => read_answer(picks, edit typed)
+    :weaving(_) => read_step()
+  }
+}
+
+fn read_step() -> Command? {
+  if forward_keys.any(key => ui.is_pressed(key)) { return :forward }
+  if back_keys.any(key => ui.is_pressed(key)) { return :back }
+  if ui.is_pressed(:enter) { return :clear_warning }
+
+  none
+}
+
+// There's no default answer, so a key that's tapped out of habit can't choose a place.
+fn read_answer(picks: Sequence, edit typed: Text) -> Command? {
+  for digit in "0123456789".chars {
+    if ui.is_pressed(:char(digit)) { typed.push_char(digit) }
+  }
+
+  if ui.is_pressed(:backspace) { _ = typed.pop() }
+  if not ui.is_pressed(:enter) { return none }
+
+  :choose(try woven_before(typed, picks))
+}
+
+// Turns a pick's number, as the weaver counts it, into the number of picks before it.
+fn woven_before(typed: Str, picks: Sequence) -> Size? {
+  number = try typed.to_int()
+  if 1 <= number <= picks.size { number - 1 } else { none }
+}
+
+fn draw_question(title: Str, picks: Sequence, question: Question, typed: Str) {
+  ui.label(title, style: faint)
+  ui.text(explanation(question), style: if question is :no_bookmark { strong } else { alarm })
+  ui.label("")
+  ui.text("Which pick will you weave next, from 1 to {picks.size}?")
+  ui.label("> {typed}_", style: strong)
+  ui.label("")
+
+  // The preview lets the weaver match a number to the cloth before it's saved.
+  if woven_before(typed, picks) is some(woven) {
+    place = picks.locate(woven)
+    ui.text("That pick is {describe_pick(place.pick)}")
+    for repeat in place.repeats { ui.label(describe_progress(repeat)) }
+  } else if not typed.is_empty() {
+    ui.text("The draft has no such pick.", style: alarm)
+  }
+
+  ui.spacer()
+  ui.label("Enter: start there   q: quit", style: faint)
+}
+
+fn explanation(question: Question) -> Text {
+  match question {
+    :no_bookmark => "Nothing is saved in this bookmark yet."
+    :both_damaged => "Both slots of the bookmark are damaged, so your place is lost."
+    :draft_changed(position) => {
+      was = "The draft has changed. In the old one, pick {position.woven + 1} came next."
+      if position.doubt is some(doubt) { "{was} {warning(doubt)}" } else { was }
+    }
+  }
+}
+
+fn warning(doubt: Doubt) -> Text {
+  cause = match doubt {
+    :damaged_slot => "A save was damaged"
+    :cut_short => "An earlier run was cut short"
+  }
+
+  "{cause}, so the bookmark may be one pick off. Check the cloth."
+}
+
+fn draw_weaving(title: Str, picks: Sequence, position: Position) {
+  is_finished = position.woven == picks.size
+  ui.row(gap: 2, () => {
+    count = if is_finished { "Finished" } else { "Pick {position.woven + 1} of {picks.size}" }
+    ui.label(count, style: strong)
+    ui.label(title, style: faint, align: :right, width: :fill)
+  })
+
+  ui.progress_bar(position.woven, picks.size)
+
+  if position.doubt is some(doubt) {
+    ui.text("{warning(doubt)} Step if you need to, and press Enter when they agree.", style: alarm)
+  }
+
+  ui.label("")
+  if is_finished {
+    ui.text("The whole draft is woven: {picks.size.with_noun("pick", "picks")}.", style: strong)
+  } else {
+    place = picks.locate(position.woven)
+    ui.text("Press {describe_pick(place.pick)}", style: strong)
+    for repeat in place.repeats { ui.label(describe_progress(repeat)) }
+  }
+
+  ui.spacer()
+  ui.label("Space: next pick   Backspace: unweave   q: quit", style: faint)
+}
+
+fn describe_pick(pick: Pick) -> Text {
+  treadles = pick.treadles.map(treadle => "{treadle}").join("+")
+  if pick.note.is_empty() { treadles } else { "{treadles}  {pick.note}" }
+}
+
+fn describe_progress(repeat: Progress) -> Text {
+  var parts = List<Text>()
+  if repeat.rounds > 1 { parts.push("round {repeat.round} of {repeat.rounds}") }
+  if repeat.picks_per_round > 1 or parts.is_empty() {
+    parts.push("pick {repeat.pick} of {repeat.picks_per_round}")
+  }
+
+  "{if repeat.name.is_empty() { "repeat" } else { repeat.name }}: {parts.join(", ")}"
+}
