@@ -8,10 +8,17 @@ pub type Times = Int where it >= 1
 // One row of weaving: the treadles to press together, and a note such as the weft's color.
 pub data Pick { treadles: List<Treadle>, note: Text = "" }
 
+// The treadles as a draft writes them, as in "1+3".
+pub fn Pick.treadling(self) -> Text { @treadles.map(treadle => "{treadle}").join("+") }
+
 pub type Item = pick(Pick) | repeat(Repeat)
 
 // Items to weave in order. `size` is the number of picks that they make.
-pub type Sequence { items: List<Item> = [], pub readonly size: Size = 0 }
+pub type Sequence {
+  items: List<Item> = [],
+  pub readonly size: Size = 0,
+  pub readonly highest_treadle: Treadle = 1,
+}
   claim @size == @items.sum(item => item.size())
 
 pub type Repeat { name: Text, body: Sequence, times: Times, size: Size }
@@ -47,6 +54,13 @@ fn Item.size(self) -> Size {
   }
 }
 
+fn Item.highest_treadle(self) -> Treadle {
+  match self {
+    :pick(pick) => pick.treadles.max() else 1
+    :repeat(repeat) => repeat.body.highest_treadle
+  }
+}
+
 pub fn Repeat.new(name: Str, take body: Sequence, times: Times) -> Repeat {
   size = Size.of(times.checked_mul(body.size) else fail TooManyPicks {}) else fail TooManyPicks {}
   Repeat { name, body, times, size }
@@ -56,6 +70,7 @@ pub fn Sequence.new() -> Sequence { Sequence {} }
 
 pub fn Sequence.add(edit self, take item: Item) {
   @size = Size.of(@size + item.size()) else fail TooManyPicks {}
+  @highest_treadle = max(@highest_treadle, item.highest_treadle())
   @items.push(item)
 }
 

@@ -1,6 +1,7 @@
 // The screen and its keys. It changes nothing in the session, and returns the command to perform.
 import extra/term_ui as ui
-import extra/tui { Key, Style }
+import extra/tui { Frame, Key, Style }
+import ./drawing
 import ./draft { Pick, Progress, Sequence }
 import ./opening { Doubt, Position, Question }
 import ./session { Command, State }
@@ -92,7 +93,7 @@ fn warning(doubt: Doubt) -> Text {
     :cut_short => "An earlier run was cut short"
   }
 
-  "{cause}, so the bookmark may be one pick off. Check the cloth."
+  "Check the cloth. {cause}, so the bookmark may be one pick off."
 }
 
 fn draw_weaving(title: Str, picks: Sequence, position: Position) {
@@ -106,25 +107,45 @@ fn draw_weaving(title: Str, picks: Sequence, position: Position) {
   ui.progress_bar(position.woven, picks.size)
 
   if position.doubt is some(doubt) {
-    ui.text("{warning(doubt)} Step if you need to, and press Enter when they agree.", style: alarm)
+    ui.text(
+      "{warning(doubt)} Step until the screen matches the cloth, and then press Enter.",
+      style: alarm,
+    )
   }
 
   ui.label("")
   if is_finished {
     ui.text("The whole draft is woven: {picks.size.with_noun("pick", "picks")}.", style: strong)
   } else {
-    place = picks.locate(position.woven)
-    ui.text("Press {describe_pick(place.pick)}", style: strong)
-    for repeat in place.repeats { ui.label(describe_progress(repeat)) }
+    ui.text("Press {describe_pick(picks.locate(position.woven).pick)}", style: strong)
   }
 
-  ui.spacer()
+  ui.canvas((edit frame) => draw_details(edit frame, picks, position.woven))
   ui.label("Space: next pick   Backspace: unweave   q: quit", style: faint)
 }
 
+// These get whatever room is left, so a small terminal never loses the treadles or a warning.
+fn draw_details(edit frame: Frame, picks: Sequence, woven: Size) {
+  var row = 1
+  if woven < picks.size {
+    place = picks.locate(woven)
+    if drawing.large_text(edit frame, row, place.pick.treadling()) {
+      row += drawing.large_height + 1
+    }
+
+    for repeat in place.repeats {
+      frame.put(0, row, describe_progress(repeat), Style {})
+      row += 1
+    }
+
+    if not place.repeats.is_empty() { row += 1 }
+  }
+
+  drawing.chart(edit frame, row, picks, woven)
+}
+
 fn describe_pick(pick: Pick) -> Text {
-  treadles = pick.treadles.map(treadle => "{treadle}").join("+")
-  if pick.note.is_empty() { treadles } else { "{treadles}  {pick.note}" }
+  if pick.note.is_empty() { pick.treadling() } else { "{pick.treadling()}  {pick.note}" }
 }
 
 fn describe_progress(repeat: Progress) -> Text {
