@@ -2,7 +2,7 @@
 import extra/tui
 import server/scenarios {
   CommandResult, HostProcess, becomes_true, read_file, read_file_bytes, run_command, start_command,
-  write_file,
+  write_file, power_loss, set_disk_fault, wait,
 }
 
 const arguments = "scarf.draft scarf.bookmark"
@@ -98,5 +98,135 @@ test "it refuses what it can't use, and writes nothing" with scenarios {
     expect run_command(arguments)
       == CommandResult { exit_code: 1, stderr: "loom: this needs a terminal\n" }
     expect read_file("scarf.bookmark") is none
+  })
+}
+
+fn damage(offset: Size) {
+  var bytes = read_file_bytes("scarf.bookmark") else panic("there's no bookmark")
+  bytes[offset] ^= 1
+  write_file("scarf.bookmark", bytes)
+}
+
+test "a damaged slot costs one pick, and the weaver is told until they press Enter" with scenarios {
+  with_loom(() => {
+    press(start_at(12), " ", "Pick 13 of 30")
+    power_loss()
+    damage(24)
+
+    loom = start_showing("Check the cloth. A save was damaged")
+    press(loom, "", "Pick 12 of 30")
+    press(loom, " ", "Pick 13 of 30")
+    press(loom, "", "Check the cloth")
+    quit(loom, "\rq")
+    expect not screen(start_showing("Pick 13 of 30")).contains("Check the cloth")
+  })
+}
+
+test "with both slots damaged, it asks" with scenarios {
+  with_loom(() => {
+    quit(start_at(12))
+    for offset in [24, 4096 + 24] { damage(offset) }
+    press(start_showing("Both slots of the bookmark are damaged"), "7\r", "Pick 7 of 30")
+  })
+}
+
+test "a second copy can't move the bookmark, until the first is stopped" with scenarios {
+  with_loom(() => {
+    first = start_at(12)
+    second = start_command(arguments, has_terminal: true)
+    second.type_text("   ")
+    press(first, "\x7f", "Pick 11 of 30")
+    expect second.wait_for_exit(1s) == 1
+    expect screen(second).contains("another copy is using scarf.bookmark")
+
+    first.signal(each(:kill, :term, :hup))
+    expect first.wait_for_exit(10s) is not none
+    press(start_showing("Pick 11 of 30"), "", "Check the cloth")
+  })
+}
+
+test "of three copies that start together, one gets the bookmark" with scenarios {
+  with_loom(() => {
+    quit(start_at(12))
+    copies = simulate(only: [], () => {
+      started = List.filled_by(3, _ => start_command(arguments, has_terminal: true))
+      for loom in started { loom.type_text(" ") }
+      wait(1m)
+      started
+    })
+
+    expect copies.count(loom => loom.exit_code() == 1) == 2
+    power_loss()
+    _ = start_showing("Pick 13 of 30")
+  })
+}
+
+test "a step that can't be saved isn't shown, and ends the run" with scenarios {
+  with_loom(() => {
+    loom = start_at(12)
+    set_disk_fault(:error)
+    loom.type_text("  ")
+    expect loom.wait_for_exit(1s) == 1
+    expect screen(loom).contains("can't save the bookmark")
+    expect loom.terminal_output().contains("The last place saved was pick 12.")
+
+    set_disk_fault(:ok)
+    press(start_showing("Pick 12 of 30"), "", "Check the cloth")
+  })
+}
+
+fn is_showing(loom: HostProcess, pick: Int) -> Bool { screen(loom).contains("Pick {pick} of 30") }
+
+test "whatever fails, it resumes within a pick, and warns if one was lost" with scenarios {
+  with_loom(() => {
+    quit(start_at(12))
+
+    // `shown` is the last pick that the weaver saw, and `wanted` the one that they last asked for.
+    var shown = 12, wanted = 12
+    simulate(() => {
+      loom = start_command(arguments, has_terminal: true)
+      for (key, pick) in [
+        ("", 12),
+        (" ", 13),
+        (" ", 14),
+        ("\x7f", 13),
+        ("\x7f", 12),
+        ("\x7f", 11),
+      ] {
+        loom.type_text(key)
+        wanted = pick
+        _ = becomes_true(30s, () => is_showing(loom, pick) or loom.exit_code() is not none)
+        if not is_showing(loom, pick) { break }
+        shown = pick
+      }
+
+      loom.type_text("q")
+      _ = loom.wait_for_exit(30s)
+    })
+
+    power_loss()
+    resumed = start_showing(" of 30")
+    expect is_showing(resumed, shown) or is_showing(resumed, wanted)
+    expect is_showing(resumed, wanted) or screen(resumed).contains("Check the cloth")
+  })
+}
+
+test "whatever fails in an answer, it asks again or resumes at the answer" with scenarios {
+  with_loom(() => {
+    if each(false, true) {
+      quit(start_at(12))
+      write_file("scarf.draft", "{scarf} # edited")
+    }
+
+    was_shown = simulate(() => {
+      loom = start_command(arguments, has_terminal: true)
+      loom.type_text("20\r")
+      _ = becomes_true(30s, () => is_showing(loom, 20) or loom.exit_code() is not none)
+      is_showing(loom, 20)
+    })
+
+    power_loss()
+    resumed = start_showing("q: quit")
+    expect is_showing(resumed, 20) or (screen(resumed).contains("Which pick") and not was_shown)
   })
 }
