@@ -1,0 +1,133 @@
+#!/usr/bin/env python3
+"""Types into the built program, $PROGRAM, on a pseudo-terminal, and reads its bookmark directly."""
+import fcntl
+import os
+import pty
+import re
+import select
+import struct
+import subprocess
+import termios
+import time
+import zlib
+
+PATIENCE = 60
+ROWS, COLUMNS = 24, 120
+
+
+class Loom:
+    """One copy of the program, on a terminal of its own."""
+
+    def __init__(self, name):
+        self.keyboard, terminal = pty.openpty()
+        fcntl.ioctl(terminal, termios.TIOCSWINSZ, struct.pack("4H", ROWS, COLUMNS, 0, 0))
+        command = [os.environ["PROGRAM"], f"{name}.draft", f"{name}.bookmark"]
+        self.process = subprocess.Popen(command, stdin=terminal, stdout=terminal, stderr=terminal)
+        os.close(terminal)
+        self.output = b""
+
+    def __enter__(self):
+        return self
+
+    def __exit__(self, *_):
+        self.process.kill()
+        self.process.wait()
+        os.close(self.keyboard)
+
+    def type(self, keys):
+        os.write(self.keyboard, keys.encode())
+
+    def screen(self):
+        """Replays the output. Of its escape sequences, only the cursor's moves matter here."""
+        rows = [[" "] * COLUMNS for _ in range(ROWS)]
+        row = column = 0
+        pieces = r"\x1b\[(\d+);(\d+)H|\x1b\[[?\d;]*[a-zA-Z]?|(.)"
+        for to_row, to_column, char in re.findall(pieces, self.output.decode(errors="ignore")):
+            if to_row:
+                row, column = int(to_row) - 1, int(to_column) - 1
+            elif char and column < COLUMNS:
+                rows[row][column] = char
+                column += 1
+        return "\n".join("".join(cells) for cells in rows)
+
+    def expect(self, text):
+        while text not in self.screen():
+            assert select.select([self.keyboard], [], [], PATIENCE)[0], (text, self.screen())
+            self.output += os.read(self.keyboard, 65536)
+
+    def finish(self):
+        """Reads the rest of the output, and returns the exit code."""
+        try:
+            while select.select([self.keyboard], [], [], PATIENCE)[0]:
+                self.output += os.read(self.keyboard, 65536)
+        except OSError:
+            pass  # Linux says this when the program has closed the terminal.
+        return self.process.wait(PATIENCE)
+
+
+def write_draft(name, text):
+    with open(f"{name}.draft", "w") as file:
+        file.write(text)
+
+
+def sound_slots(name):
+    """Returns (counter, picks woven, offset) for each sound slot, the newest first."""
+    with open(f"{name}.bookmark", "rb") as file:
+        contents = file.read()
+    slots = []
+    for offset in (0, 4096):
+        record = contents[offset : offset + 36].ljust(36, b"\0")
+        _, _, counter, _, woven, checksum = struct.unpack("<4sIQQQI", record)
+        if checksum == zlib.crc32(record[:32]):
+            slots.append((counter, woven, offset))
+    return sorted(slots, reverse=True)
+
+
+def wait_for_places(name, places):
+    deadline = time.monotonic() + PATIENCE
+    while [woven for _, woven, _ in sound_slots(name)] != places:
+        assert time.monotonic() < deadline, sound_slots(name)
+        time.sleep(0.01)
+
+
+def test_kill_lock_and_damage():
+    write_draft("scarf", "[1 2 [3 4] x2] x10")
+    with Loom("scarf") as first:
+        first.expect("Which pick")
+        first.type("10\r   \x7f")
+        wait_for_places("scarf", [11, 12])
+        with Loom("scarf") as second:
+            assert second.finish() == 1 and b"another copy" in second.output
+
+    # The first copy was killed, so its lock has gone. Now tear the step backward.
+    with open("scarf.bookmark", "r+b") as file:
+        file.seek(sound_slots("scarf")[0][2] + 20)
+        file.write(b"torn")
+    with Loom("scarf") as loom:
+        loom.expect("Pick 13 of 60")
+        loom.expect("Check the cloth. A save was damaged")
+        loom.type("\x7f\rq")
+        assert loom.finish() == 0
+
+    with Loom("scarf") as loom:
+        loom.expect("Pick 12 of 60")
+        loom.type("q")
+        assert loom.finish() == 0 and "Check the cloth" not in loom.screen()
+    assert os.path.getsize("scarf.bookmark") == 8192
+
+
+def test_large_draft():
+    """A million picks written out, inside repeats that are nested as deep as they can be."""
+    write_draft("huge", "[" * 100 + "1+3 2+4\n" * 500_000 + "]" * 99 + "] x1000000000")
+    last = 10**15
+    with Loom("huge") as loom:
+        loom.expect("Which pick")
+        loom.type(f"{last}\r\x7fq")
+        assert loom.finish() == 0
+    with Loom("huge") as loom:
+        loom.expect(f"Pick {last - 1} of {last}")
+        loom.expect("Press 1+3")
+
+
+test_kill_lock_and_damage()
+test_large_draft()
