@@ -79,7 +79,10 @@ fn perform(edit current: Session, command: Command) {
 // The screen is painted after the view has run, so a step is on the disk before it's shown.
 fn weave(title: Str, edit current: Session) -> Failure? {
   var typed = "", failure: Failure? = none
-  _ = ui.run_without_undo(ui.Options { uses_mouse: false }, (edit provider) => {
+
+  // An Enter that's left over from the shell would clear a warning before it was seen.
+  options = ui.Options { uses_mouse: false, drops_stray_enter: true }
+  _ = ui.run_without_undo(options, (edit provider) => {
     with ui.View = edit provider {
       if view.show(title, current.picks, current.state, edit typed) is some(command) {
         perform(edit current, command) catch e { failure = e }

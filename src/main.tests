@@ -122,6 +122,18 @@ test "a damaged slot costs one pick, and the weaver is told until they press Ent
   })
 }
 
+test "the Enter that started the program doesn't clear a warning" with scenarios {
+  with_loom(() => {
+    _ = start_at(12)
+    power_loss()
+    loom = start_command(arguments, has_terminal: true)
+    loom.type_text("\r")
+    wait(1s)
+    press(loom, " ", "Pick 13 of 30")
+    press(loom, "", "Check the cloth")
+  })
+}
+
 test "with both slots damaged, it asks" with scenarios {
   with_loom(() => {
     quit(start_at(12))
