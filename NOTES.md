@@ -12,3 +12,14 @@
 4. My latest save wins, even if it was a step backward.
 5. If both slots are damaged or my draft has changed, I'm asked for my place, and nothing is written until I answer.
 6. A second copy of the program can't move my bookmark.
+
+## Other rules
+- A warning stays on the screen through steps, so the weaver can move to match the cloth. If they quit without clearing it, the next run warns again.
+- Closing the terminal, or any signal that ends the program, counts as a run that was cut short.
+- The question has no default answer, and the stepping keys can't answer it.
+- If a save fails, or the bookmark is removed or replaced during a run, the step isn't shown. The program stops, and names the last pick that it saved.
+- A slot that the disk can't read counts as damaged.
+- A key that's held down repeats, and each repeat is a step.
+- The draft is read once, at startup, so an edit is noticed by the next run.
+- A step past the last pick shows "Finished", and can be undone.
+- It needs a terminal. It exits with 0 after a quit, 2 for a wrong command line, and 1 for any other failure.
