@@ -81,6 +81,7 @@ pub fn Sequence.locate(self, woven: Size) -> Place {
 
   var offset = woven
   for index, item in @items {
+    // `offset` counts from the start of this item.
     invariant offset == woven - @items[..index].sum(done => done.size())
 
     proof item_in_context(@items, index, offset)

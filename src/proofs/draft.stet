@@ -41,11 +41,7 @@ proof fn item_in_context(items: [Item], index: Int, offset: Int) {
       == picks_of(items[index])[offset]
   }
 
-  sizes_add_up(items[..index])
   item_size(items[index])
-  flat_map_join(items[..index], items[index..], item => picks_of(item))
-  prove items == items[..index] + items[index..]
-  prove written_out(items[index..]) == picks_of(items[index]) + written_out(items[index + 1..])
 }
 
 proof fn repeated_size(picks: [Pick], times: Int) {
