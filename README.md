@@ -40,14 +40,14 @@ It's a file of two slots, each in its own block of 4,096 bytes, with a counter a
 ## What's proved
 - The pick that's looked up for a place is the one you'd reach by writing every repeat out, and the total is the length of that list. Reading the draft's text and drawing the screen are only tested.
 - A slot reads back as it was written. The latest save is the newest whatever place it holds, and losing either slot leaves that save or the one before.
-- A save never writes to the newest sound slot, and is written and flushed before it counts. A failed save doesn't move your place.
+- The slots share no block. A save never writes to the newest sound slot, and is written and flushed before it counts. A failed save doesn't move your place.
 - A step moves exactly one pick, except at the draft's ends, and no save while you weave is more than a pick from the one before.
 - A run resumes only from the newest sound save, and only if that has this draft's fingerprint. Otherwise it asks, and saves nothing until you answer.
 - A run that resumes has a warning unless both slots are sound and the newest was saved by a quit. Steps don't clear a warning, and nor does a quit.
 
 ## What's only tested
 - That the checksum notices a torn slot, and the fingerprint (a CRC-64) a changed draft. Random damage would get past the checksum about once in four billion times.
-- That the lock keeps a second copy out.
+- Reading the slots from the file at startup, and that the lock keeps a second copy out.
 - The keys, and the whole program under kills, power cuts, torn writes and a failing disk. Those run on a simulated machine, and test/at_the_loom.py kills the built program and damages its file.
 
 All of it relies on a disk that has really kept what it says it has flushed.

@@ -1,7 +1,7 @@
 // Pictures of the treadling: numbers that can be read from the loom's bench, and a chart like the
 // one on a paper draft.
 import extra/tui { Frame, Style }
-import ./draft { Pick, Sequence }
+import ./draft { Pick, Sequence, Treadle }
 
 pub const large_height = 5
 const glyph_width = 8
@@ -44,7 +44,7 @@ pub fn chart(edit frame: Frame, top: Int, picks: Sequence, woven: Size) {
   room = frame.rows - top - 2  // One row is the heading, and one is left blank below.
   if picks.highest_treadle > (frame.columns - margin) / treadle_width or room < 1 { return }
 
-  treadles = List.filled_by(picks.highest_treadle, index => index + 1)
+  treadles = List.filled_by(picks.highest_treadle, index => Treadle(index + 1))
   heading = treadles.map(treadle => "{treadle}".pad_start(treadle_width)).join("")
   frame.put(margin, top, heading, Style { dim: true })
 
@@ -60,7 +60,7 @@ pub fn chart(edit frame: Frame, top: Int, picks: Sequence, woven: Size) {
   }
 }
 
-fn chart_row(pick: Pick, treadles: [Int]) -> Text {
+fn chart_row(pick: Pick, treadles: [Treadle]) -> Text {
   marks = treadles.map(treadle => if pick.treadles.has(treadle) { "  ■" } else { "  ·" }).join("")
   "{marks}  {pick.note}"
 }

@@ -93,6 +93,11 @@ pub fn Slots.holding(self, slot: Slot, save: Save?) -> Slots {
   }
 }
 
+pub proof fn slots_share_no_block() {
+  claim Slot.first.offset % 4096 == 0 and Slot.second.offset % 4096 == 0
+  claim Slot.first.offset + slot_size <= Slot.second.offset
+}
+
 // The latest save wins, whatever place it holds and whatever was in the slots before.
 pub proof fn latest_save_wins(slots: Slots, mark: Mark) {
   claim slots.holding(slots.older(), slots.next_save(mark)).newest() is some(save)
