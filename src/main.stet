@@ -30,6 +30,18 @@ type Failure { message: Text }
 
 // Returns the picks, and a fingerprint of the text that they came from.
 fn read_draft(path: Path) -> (Sequence, u64) {
+  // Both come from one reading of the file, and the fingerprint covers every byte of it.
+  claim io.read_text.calls.size <= 1
+  claim before io.read_text(from, _) { from == path }
+  claim before notation.parse(text) {
+    any io.read_text(_, _) returned whole { whole == text }
+  }
+
+  claim if succeeds {
+    (any io.read_text(_, _) returned text { result.1 == crc.crc64(0, text) })
+      and any notation.parse(_) returned picks { result.0 == picks }
+  }
+
   text = io.read_text(path) catch e { fail Failure { message: "can't read the draft: {e}" } }
 
   picks = notation.parse(text) catch e {

@@ -84,6 +84,51 @@ test "a changed draft is asked about, and stray keys don't answer" with scenario
   })
 }
 
+test "an edit that keeps the draft's length is asked about" with scenarios {
+  with_loom(() => {
+    original = "1 2 3+4 \"red\" x28 # warp\n"
+    write_file("scarf.draft", original)
+    quit(start_at(12))
+
+    (from, to) = each(
+      ("3+4", "3+1"),
+      ("1 2", "2 1"),
+      ("1 2", "5 2"),
+      ("red", "Red"),
+      ("warp", "wrap"),
+      ("1 2", "1\n2"),
+      ("\n", " "),
+    )
+
+    write_file("scarf.draft", original.replace(from, to))
+    quit(start_showing("The draft has changed"))
+
+    // Only the bytes count, so undoing the edit brings the place back.
+    write_file("scarf.draft", original)
+    expect not screen(start_showing("Pick 12 of 30")).contains("Check the cloth")
+  })
+}
+
+test "an edit during a run changes nothing until the next one" with scenarios {
+  with_loom(() => {
+    loom = start_at(2)
+    write_file("scarf.draft", scarf.replace("3+4", "3+1"))
+    press(loom, " ", "Press 3+4  red")
+    quit(loom)
+    _ = start_showing("The draft has changed. In the old one, pick 3 came next.")
+  })
+}
+
+// Bookmarks outlive a release. The number is the standard check value of xz's CRC-64.
+test "the fingerprint is the CRC-64 of the draft's bytes" with scenarios {
+  with_loom(() => {
+    write_file("scarf.draft", "123456789")
+    press(start_showing("Nothing is saved"), "1\r", "Pick 1 of 1")
+    saved = read_file_bytes("scarf.bookmark") else panic("there's no bookmark")
+    expect saved.le64(16) == 0x995d_c9bb_df19_39fa
+  })
+}
+
 test "it refuses what it can't use, and writes nothing" with scenarios {
   with_loom(() => {
     write_file("bad.draft", "1 2\n[3 4")
