@@ -15,8 +15,24 @@ pub data InUse {}
 
 // Creates an empty file if there's none.
 pub fn Bookmark.open(path: Path) -> Bookmark {
+  // The lock is one that no other copy can share, and it's taken before anything is read.
   claim if succeeds { io.File.lock returned _ }
+  claim before io.File.lock(_, _, is_shared) { not is_shared }
   claim before io.File.read_exact(_, _, _) { io.File.lock returned _ }
+
+  // The slots are flushed, under the lock, before they're trusted.
+  claim before io.File.sync(_) { io.File.lock returned _ }
+  claim before io.File.read_exact(_, _, _) { io.File.sync returned _ }
+
+  // It changes no byte of the file, and keeps the lock.
+  claim never uses files except [files.read, io.open_to_write, io.File.lock, io.File.sync]
+
+  // Unless the disk fails to read a slot, each one is what its own block of the file holds.
+  claim every contents: List<u8> {
+    if succeeds and io.holds(result.file.name, contents) and io.File.read_exact never failed {
+      result.slots == slots_in(contents) and result.was_empty == contents.is_empty()
+    }
+  }
 
   file = io.open_to_write(path)
   file.lock(wait: 0s) catch io.Error { reason: :busy, .. } { fail InUse {} }
@@ -28,6 +44,13 @@ pub fn Bookmark.open(path: Path) -> Bookmark {
   slots = Slots { first: read_slot(file, :first), second: read_slot(file, :second) }
   was_empty = file.size() == 0
   Bookmark { path, file, slots, was_empty }
+}
+
+spec fn slots_in(contents: [u8]) -> Slots {
+  Slots {
+    first: if contents.size >= 4096 { decode(contents[..4096]) } else { none },
+    second: if contents.size >= 8192 { decode(contents[4096..8192]) } else { none },
+  }
 }
 
 fn read_slot(file: io.File, slot: Slot) -> Save? {

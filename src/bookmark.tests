@@ -46,6 +46,34 @@ test "a power cut in a save leaves that place or the one before" {
   expect saved_place() == 7 or (saved_place() == 6 and not is_saved)
 }
 
+// Leaves the file as a run does that's killed between a save's write and its flush.
+fn kill_before_flush(woven: Size) {
+  bookmark = Bookmark.open("mark")
+  save = bookmark.slots.next_save(Mark { fingerprint: 7, woven })
+  bookmark.file.write_at(bookmark.slots.older().offset, encode(save))
+  Disk.kill_process()
+}
+
+test "a power cut doesn't take back a save that was found after a kill" {
+  save_all([5, 6])
+  kill_before_flush(7)
+  expect saved_place() == 7
+
+  // The next run's first save replaces the 6, so the 7 has to be on the disk by then.
+  Disk.garbles_torn_writes = true
+  var bookmark = Bookmark.open("mark")
+  Disk.power_loss_after = each(0..3)
+  bookmark.save(Mark { fingerprint: 7, woven: 7 }) catch io.Error(_) {}
+  Disk.restart(each(0..20))
+  expect saved_place() == 7
+}
+
+test "a bookmark that can't be flushed isn't opened" {
+  save_all([5, 6])
+  Disk.syncs_before_failure = 1  // The folder is flushed first.
+  expect Bookmark.open("mark") fails io.Error { reason: :other, .. }
+}
+
 test "a slot that can't be read counts as damaged" {
   save_all([5, 6, 7])
   Disk.read_at.answer_next(:failed(:other))
