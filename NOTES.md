@@ -1,13 +1,14 @@
 # Notes
 
 ## Open questions about the spec
+- **Must rule 2 hold on a disk that has already failed a flush?** Today it can break there. Linux goes on serving a save whose flush failed, so the program blanks that slot. If it can't, because it's killed in that save or the disk refuses the blanking too, the next run resumes from a save that's only in memory. A power cut that tears that run's first save then leaves the bookmark two picks from the cloth: the step that failed, and one more. The weaver is told to check the cloth, but the warning says one pick. A run can't tell such a save from a real one, and writing it again at startup would let two ordinary power cuts cost two picks. A third slot would mend it, but the spec asks for two.
 - **When "may" a torn write have happened?** A power cut can also drop a write whole, which leaves two sound slots and a lost pick. So the weaver is told whenever a slot is damaged, and also whenever the last run didn't end with the weaver quitting. That takes one more save at the start of each run and one at its end.
 - **What counts as a changed draft?** Any change to the file's bytes, even in a comment. Asking once too often costs less than weaving from the wrong place.
 - **What if there's no bookmark yet?** The program asks there too, since a missing file may be a lost bookmark or a mistyped name, and the cloth may be half woven.
 
 ## Rules that must always hold
 1. The treadles that I'm shown are the ones my draft has at that pick, with all its repeats written out.
-2. A pick is on the disk before I'm shown it, and a power cut at any moment costs me one pick at most.
+2. A pick is on the disk before I'm shown it, and a power cut at any moment costs me one pick at most. (The first open question has the one known breach.)
 3. When a pick may have been lost, I'm told to check the cloth.
 4. My latest save wins, even if it was a step backward.
 5. If both slots are damaged or my draft has changed, I'm asked for my place, and nothing is written until I answer.

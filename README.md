@@ -50,4 +50,6 @@ It's a file of two slots, each in its own block of 4,096 bytes, with a counter a
 - Reading the slots from the file at startup, and that the lock keeps a second copy out.
 - The keys, and the whole program under kills, power cuts, torn writes and a failing disk. Those run on a simulated machine, and test/at_the_loom.py kills the built program and damages its file.
 
-All of it relies on a disk that has really kept what it says it has flushed.
+## Limits
+- All of it relies on a disk that has really kept what it says it has flushed.
+- A disk that fails can cost two picks. That takes a failed flush, a slot that can't then be blanked (the program is killed, or the disk refuses that too), and a power cut that tears the next run's first save. You're still told to check the cloth. So after a disk error, look two picks each way.

@@ -46,6 +46,22 @@ test "a power cut in a save leaves that place or the one before" {
   expect saved_place() == 7 or (saved_place() == 6 and not is_saved)
 }
 
+// Few seeds tear the record itself, so this shows that each way for a write to end is really tried.
+test "a power cut before a flush keeps the save, drops it or tears it, and does nothing else" {
+  Disk.garbles_torn_writes = true
+  var outcomes = Set<(Size?, Bool)>()
+  for seed in 0..200 {
+    io.remove("mark")
+    save_all([5, 6])
+    kill_before_flush(7)
+    Disk.restart(seed)
+    outcomes.add((saved_place(), Bookmark.open("mark").slots.has_damage()))
+  }
+
+  expect outcomes.size == 3
+  expect outcomes.has((7, false)) and outcomes.has((6, false)) and outcomes.has((6, true))
+}
+
 // Leaves the file as a run does that's killed between a save's write and its flush.
 fn kill_before_flush(woven: Size) {
   bookmark = Bookmark.open("mark")
@@ -64,7 +80,7 @@ test "a power cut doesn't take back a save that was found after a kill" {
   var bookmark = Bookmark.open("mark")
   Disk.power_loss_after = each(0..3)
   bookmark.save(Mark { fingerprint: 7, woven: 7 }) catch io.Error(_) {}
-  Disk.restart(each(0..20))
+  Disk.restart(each(0..100))
   expect saved_place() == 7
 }
 

@@ -53,6 +53,88 @@ test "an answer is kept in both slots" {
   expect run([], fingerprint: 8) == at(4, :damaged_slot)
 }
 
+fn start() -> Session {
+  Session.start(notation.parse("1 x5"), 7, Bookmark.open("mark"))
+}
+
+// Only about one seed in twenty garbles the sector that holds a slot's record.
+const seeds = 100
+
+// Starts a run, and cuts the power after that many of its changes. The seed says what's lost.
+fn lose_power_at_startup(changes: Int, seed: Int) {
+  Disk.garbles_torn_writes = true
+  Disk.power_loss_after = changes
+  _ = start() catch io.Error(_) {}
+  Disk.restart(seed)
+  Disk.power_loss_after = -1
+}
+
+// This is why a run can't begin by writing its newest slot again, in case that's only in memory.
+test "a second power cut, as the next run starts, doesn't cost a second pick" {
+  _ = run([:choose(1), :forward])
+  var session = start()
+  session.perform(:forward)
+  Disk.power_loss_after = 1
+  expect session.perform(:forward) fails io.Error { .. }
+  Disk.restart(0)
+
+  lose_power_at_startup(each(0..6), each(0..seeds))
+  expect run([]) is :weaving(Position { woven: 3, doubt: some(_) })
+}
+
+type FailedFlush =
+  | blanked         // The slot is blanked afterward, as it should be.
+  | blanking_fails  // The disk refuses that too.
+  | after_a_kill    // The run is killed before it flushes, and the next run's flush fails.
+
+// Weaves from 1 to 3 in a new bookmark, and then fails to flush the step to 4.
+fn fail_a_flush(how: FailedFlush) {
+  io.remove("mark")
+  _ = run([:choose(1), :forward])
+  var session = start()
+  session.perform(:forward)
+
+  if how is :after_a_kill {
+    saved = session.bookmark.slots
+    block = slots.encode(saved.next_save(Mark { fingerprint: 7, woven: 4 }))
+    io.open_to_write("mark").write_at(saved.older().offset, block)
+    Disk.kill_process()
+    Disk.syncs_before_failure = 1  // The folder is flushed first.
+    expect start() fails io.Error { reason: :other, .. }
+    Disk.syncs_before_failure = none
+  } else {
+    Disk.failing_syncs = 1
+    if how is :blanking_fails { Disk.open.answer_next(:failed(:read_only)) }
+    expect session.perform(:forward) fails io.Error { reason: :other, .. }
+  }
+}
+
+// Every place that a power cut can then leave, if it comes as the next run starts. Each has to come
+// with a warning.
+fn places_after(how: FailedFlush) -> List<Size> {
+  var places = Set<Size>()
+  for changes in 0..6 {
+    for seed in 0..seeds {
+      fail_a_flush(how)
+      lose_power_at_startup(changes, seed)
+      :weaving(resumed) = run([]) else panic("it asked")
+      expect resumed.doubt is not none
+      places.add(resumed.woven)
+    }
+  }
+
+  places.keys().sorted()
+}
+
+test "a failed flush and then a power cut cost only the step that failed" {
+  expect places_after(:blanked) == [3]
+}
+
+// This is the open question about rule 2 in NOTES.md. The 2 is the place that it's about.
+test "if the slot isn't blanked they can cost one more pick, but no more, and never in silence" {
+  expect places_after(each(:blanking_fails, :after_a_kill)) == [2, 3, 4]
+}
+
 type Move = forward | back
 type Moves = List<Move> where it.size <= 12
 
