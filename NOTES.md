@@ -20,6 +20,7 @@
 - The question has no default answer, and the stepping keys can't answer it.
 - If a save fails, or the bookmark is removed or replaced during a run, the step isn't shown. The program stops, and names the last pick that it saved.
 - A slot that the disk can't read counts as damaged.
+- Ctrl-H counts as Backspace, since some terminals send it for that key.
 - A key that's held down repeats, and each repeat is a step.
 - The draft is read once, at startup, so an edit is noticed by the next run.
 - A step past the last pick shows "Finished", and can be undone.

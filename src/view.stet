@@ -8,7 +8,7 @@ import ./session { Command, State }
 
 // A foot pedal that turns pages sends the arrows or the page keys.
 const forward_keys: List<Key> = [:char(' '), :right, :down, :page_down]
-const back_keys: List<Key> = [:backspace, :left, :up, :page_up]
+const back_keys: List<Key> = [:left, :up, :page_up]
 
 const strong = Style { bold: true }
 const faint = Style { dim: true }
@@ -29,9 +29,14 @@ pub fn show(title: Str, picks: Sequence, state: State, edit typed: Text) -> Comm
   }
 }
 
+// Some terminals send Ctrl-H for Backspace.
+fn is_backspace_pressed() -> Bool {
+  ui.is_pressed(:backspace) or ui.is_pressed(:char('h'), mods: :ctrl)
+}
+
 fn read_step() -> Command? {
   if forward_keys.any(key => ui.is_pressed(key)) { return :forward }
-  if back_keys.any(key => ui.is_pressed(key)) { return :back }
+  if is_backspace_pressed() or back_keys.any(key => ui.is_pressed(key)) { return :back }
   if ui.is_pressed(:enter) { return :clear_warning }
 
   none
@@ -43,7 +48,7 @@ fn read_answer(picks: Sequence, edit typed: Text) -> Command? {
     if ui.is_pressed(:char(digit)) { typed.push_char(digit) }
   }
 
-  if ui.is_pressed(:backspace) { _ = typed.pop() }
+  if is_backspace_pressed() { _ = typed.pop() }
   if not ui.is_pressed(:enter) { return none }
 
   :choose(try woven_before(typed, picks))
@@ -51,6 +56,10 @@ fn read_answer(picks: Sequence, edit typed: Text) -> Command? {
 
 // Turns a pick's number, as the weaver counts it, into the number of picks before it.
 fn woven_before(typed: Str, picks: Sequence) -> Size? {
+  // Every pick of the draft can be chosen by its own number, and nothing else can.
+  claim (result is not none) == (typed.to_int() is some(pick) and 1 <= pick <= picks.size)
+  claim if result is some(woven) { typed.to_int() == woven + 1 }
+
   number = try typed.to_int()
   if 1 <= number <= picks.size { number - 1 } else { none }
 }

@@ -57,3 +57,82 @@ test "every place can be drawn at any size" (woven: Woven, columns: u8, rows: u8
   size = (Int(columns) % 100 + 1, Int(rows) % 40 + 1)
   expect screen(scarf, :weaving(Position { woven }), size).size <= size.1
 }
+
+// Returns the commands that the keys give, as a terminal sends them.
+fn commands(state: State, keys: Str) -> List<Command> {
+  picks = notation.parse("1 x2000000000")
+  var session = ui.Session.new((80, 24)), typed = "", given = List<Command>()
+  session.send_keys(keys)
+  _ = session.render((edit provider) => with ui.View = edit provider {
+    if show("scarf.draft", picks, state, edit typed) is some(command) { given.push(command) }
+  })
+
+  given
+}
+
+// The table of keys in README.md. Terminals differ in what they send for Backspace and the arrows.
+table Stroke      | bytes: Str | command: Command {
+  space           | " "        | :forward
+  right           | "\x1b[C"   | :forward
+  other_right     | "\x1bOC"   | :forward
+  down            | "\x1b[B"   | :forward
+  other_down      | "\x1bOB"   | :forward
+  page_down       | "\x1b[6~"  | :forward
+  backspace       | "\x7f"     | :back
+  other_backspace | "\x08"     | :back
+  left            | "\x1b[D"   | :back
+  other_left      | "\x1bOD"   | :back
+  up              | "\x1b[A"   | :back
+  other_up        | "\x1bOA"   | :back
+  page_up         | "\x1b[5~"  | :back
+  enter           | "\r"       | :clear_warning
+  q               | "q"        | :quit
+  ctrl_c          | "\x03"     | :quit
+}
+
+fn any_doubt() -> Doubt? { each(none, Doubt.damaged_slot, Doubt.cut_short) }
+
+fn any_question() -> Question {
+  each(Question.no_bookmark, :both_damaged, :draft_changed(Position { woven: 11 }))
+}
+
+test "each key gives its own command, once for each time that it's sent" {
+  stroke = each(Stroke.all)
+  state = State.weaving(Position { woven: 7, doubt: any_doubt() })
+  expect commands(state, stroke.bytes) == [stroke.command]
+  expect commands(state, stroke.bytes.repeat(3)) == List.filled(3, stroke.command)
+}
+
+test "no other key does anything at the loom" {
+  state = State.weaving(Position { woven: 7, doubt: :cut_short })
+  for byte in u8('!')..=u8('~') {
+    if byte != 'q' { expect commands(state, "{Char(byte)}").is_empty() }
+  }
+
+  // Tab, Escape, Home, End, Insert, Delete and F1.
+  for keys in ["\t", "\x1b", "\x1b[H", "\x1b[F", "\x1b[2~", "\x1b[3~", "\x1bOP"] {
+    expect commands(state, keys).is_empty()
+  }
+
+  // A paste that holds a space and an Enter.
+  expect commands(state, "\x1b[200~ \r\x1b[201~").is_empty()
+}
+
+test "the stepping keys can't answer a question, even with Enter" {
+  stroke = each(Stroke.all)
+  given = commands(:asking(any_question()), "{stroke.bytes}\r")
+  expect given == if stroke.command is :quit { [Command.quit] } else { [] }
+}
+
+test "an answer is the number that was typed, and takes Enter" {
+  asking = State.asking(any_question())
+  expect commands(asking, "1234567890\r") == [:choose(1_234_567_889)]
+  expect commands(asking, "1\r") == [:choose(0)]
+  expect commands(asking, "2000000000\r") == [:choose(1_999_999_999)]
+  expect commands(asking, "\x7f129\x7f\x087\r") == [:choose(16)]
+  for keys in [
+    "12", "12 ", "12\x1b[6~", "0\r", "2000000001\r", "99999999999999999999\r", "1\x7f\r",
+  ] {
+    expect commands(asking, keys).is_empty()
+  }
+}
