@@ -20,6 +20,7 @@ pub type Sequence {
   pub readonly highest_treadle: Treadle = 1,
 }
   claim @size == @items.sum(item => item.size())
+  claim every item in @items { item.highest_treadle() <= @highest_treadle }
 
 pub type Repeat { name: Text, body: Sequence, times: Times, size: Size }
   claim @size == @times * @body.size
@@ -47,6 +48,10 @@ pub spec fn repeated(picks: [Pick], times: Int) -> [Pick] {
   if times <= 0 { [] } else { picks + repeated(picks, times - 1) }
 }
 
+spec fn is_in_range(progress: Progress) -> Bool {
+  1 <= progress.round <= progress.rounds and 1 <= progress.pick <= progress.picks_per_round
+}
+
 fn Item.size(self) -> Size {
   match self {
     :pick(_) => 1
@@ -62,13 +67,28 @@ fn Item.highest_treadle(self) -> Treadle {
 }
 
 pub fn Repeat.new(name: Str, take body: Sequence, times: Times) -> Repeat {
+  claim fails == (times * old body.size > Size.largest())
+  claim if succeeds {
+    picks_of(:repeat(result)) == repeated(written_out(old body.items), times)
+      and result.name == name
+  }
+
   size = Size.of(times.checked_mul(body.size) else fail TooManyPicks {}) else fail TooManyPicks {}
   Repeat { name, body, times, size }
 }
 
-pub fn Sequence.new() -> Sequence { Sequence {} }
+pub fn Sequence.new() -> Sequence {
+  claim written_out(result.items).is_empty()
+
+  Sequence {}
+}
 
 pub fn Sequence.add(edit self, take item: Item) {
+  claim fails == (old @size + (old item).size() > Size.largest())
+  claim if succeeds {
+    written_out(@items) == written_out(old @items) + picks_of(old item)
+  }
+
   @size = Size.of(@size + item.size()) else fail TooManyPicks {}
   @highest_treadle = max(@highest_treadle, item.highest_treadle())
   @items.push(item)
@@ -78,6 +98,10 @@ pub fn Sequence.add(edit self, take item: Item) {
 pub fn Sequence.locate(self, woven: Size) -> Place {
   require woven < @size
   claim result.pick == written_out(@items)[woven]
+
+  // The chart has a column for each treadle up to the highest, so it leaves none out.
+  claim every treadle in result.pick.treadles { treadle <= @highest_treadle }
+  claim every progress in result.repeats { is_in_range(progress) }
 
   var offset = woven
   for index, item in @items {
@@ -101,6 +125,15 @@ pub fn Sequence.locate(self, woven: Size) -> Place {
 fn Repeat.locate(self, woven: Size) -> Place {
   require woven < @size
   claim result.pick == repeated(written_out(@body.items), @times)[woven]
+  claim every treadle in result.pick.treadles { treadle <= @body.highest_treadle }
+  claim every progress in result.repeats { is_in_range(progress) }
+
+  // The finished rounds and the finished picks of this one add up to what's woven.
+  claim result.repeats.first() is some(outer)
+    and (outer.round - 1) * outer.picks_per_round + (outer.pick - 1) == woven
+    and outer.picks_per_round == @body.size
+    and outer.rounds == @times
+    and outer.name == @name
 
   proof size_is_right(@body)
   proof repeated_wraps(written_out(@body.items), @times, woven)
