@@ -136,3 +136,99 @@ test "an answer is the number that was typed, and takes Enter" {
     expect commands(asking, keys).is_empty()
   }
 }
+
+type Pedal = Int where 1 <= it <= 12
+type Few = Int where 1 <= it <= 3
+
+table Gap | text: Str {
+  space   | " "
+  tab     | "\t"
+  line    | "\r\n"
+  comment | " # [7: 8] x9 \"\n"
+}
+
+table Note | text: Str {
+  plain    | ""
+  weft     | "red"
+  notation | "5+6 x2] #7: ["
+}
+
+type Piece = pick(Pedal, Pedal, Note, Few) | open(is_named: Bool) | close(Few)
+type Pieces = List<(Gap, Piece)> where it.size <= 9
+
+// A pick as it has to be shown, with a line for each repeat around it.
+data Row { treadles: List<Int>, note: Text, progress: List<Text> = [] }
+
+fn repeat_rows(name: Str, body: [Row], times: Int) -> List<Row> {
+  var rows = List<Row>()
+  for round in 1..=times {
+    for index, row in body {
+      (rounds, picks) = ("round {round} of {times}", "pick {index + 1} of {body.size}")
+      how_far = if times == 1 {
+        picks
+      } else if body.size == 1 {
+        rounds
+      } else {
+        "{rounds}, {picks}"
+      }
+
+      rows.push(Row { ..row, progress: ["{name}: {how_far}"] + row.progress })
+    }
+  }
+
+  rows
+}
+
+// Returns a draft's text, and its picks written out by hand.
+fn generate(pieces: Pieces) -> (Text, List<Row>) {
+  var text = "12", rows: List<Row> = [Row { treadles: [12], note: "" }]
+  var unclosed = List<(Size, Text)>()
+  for (gap, piece) in pieces + List.filled(pieces.size, (Gap.space, Piece.close(1))) {
+    text += gap.text
+    match piece {
+      :pick(left, right, note, times) => {
+        row = Row { treadles: if left == right { [left] } else { [left, right] }, note: note.text }
+        text += if left == right { "{left}" } else { "{left}+{right}" }
+        if note is not :plain { text += "{gap.text}\"{note.text}\"" }
+        if times > 1 { text += "{gap.text}x{times}" }
+        rows.extend(if times > 1 { repeat_rows("repeat", [row], times) } else { [row] })
+      }
+      :open(is_named) => {
+        text += if is_named { "[2/2 twill: 10" } else { "[10" }
+        unclosed.push((rows.size, if is_named { "2/2 twill" } else { "repeat" }))
+        rows.push(Row { treadles: [10], note: "" })
+      }
+      :close(times) => if unclosed.pop() is some((start, name)) {
+        text += if times > 1 { "]{gap.text}x{times}" } else { "]" }
+        body = rows.split_off(start)
+        rows.extend(repeat_rows(name, body, times))
+      }
+    }
+  }
+
+  (text, rows)
+}
+
+fn in_large_digits(treadling: Str) -> List<Text> {
+  var frame = Frame.new((70, 5))
+  expect drawing.large_text(edit frame, 0, treadling)
+  frame.text().lines().map(line => copy " {line}".trim_end())
+}
+
+test "from a draft's text to the screen, each part shows the pick that's next" (pieces: Pieces) {
+  (text, rows) = generate(pieces)
+  for woven, row in rows {
+    lines = screen(text, :weaving(Position { woven }), (70, 30))
+    treadling = row.treadles.map(treadle => "{treadle}").join("+")
+    expect lines[0].starts_with(" Pick {woven + 1} of {rows.size} ")
+    expect lines[3] == " Press {treadling}  {row.note}".trim_end()
+    expect lines[5..10] == in_large_digits(treadling)
+    expect lines[11..11 + row.progress.size] == row.progress.map(line => " {line}")
+    expect not lines[11 + row.progress.size].contains(":")
+
+    number = "{woven + 1}".pad_start("{rows.size}".size)
+    marks = List.filled_by(12, index => if row.treadles.has(index + 1) { "■" } else { "·" })
+    expect lines.filter(line => line.starts_with(" >"))
+      == [copy " > {number}   {marks.join("  ")}  {row.note}".trim_end()]
+  }
+}
