@@ -84,6 +84,22 @@ test "a changed draft is asked about, and stray keys don't answer" with scenario
   })
 }
 
+test "a draft that's changed after a power cut is asked about, with the warning" with scenarios {
+  with_loom(() => {
+    press(start_at(12), " ", "Pick 13 of 30")
+    power_loss()
+    is_torn = each(false, true)
+    if is_torn { damage(24) }
+    write_file("scarf.draft", "{scarf} # edited")
+
+    // Quitting without an answer doesn't use the warning up.
+    for _ in 0..2 {
+      pick = if is_torn { 12 } else { 13 }
+      quit(start_showing("In the old one, pick {pick} came next. Check the cloth."))
+    }
+  })
+}
+
 test "an edit that keeps the draft's length is asked about" with scenarios {
   with_loom(() => {
     original = "1 2 3+4 \"red\" x28 # warp\n"
@@ -164,6 +180,15 @@ test "a damaged slot costs one pick, and the weaver is told until they press Ent
     press(loom, "", "Check the cloth")
     quit(loom, "\rq")
     expect not screen(start_showing("Pick 13 of 30")).contains("Check the cloth")
+  })
+}
+
+test "a warning that isn't cleared before a quit comes back" with scenarios {
+  with_loom(() => {
+    _ = start_at(12)
+    power_loss()
+    quit(start_showing("Check the cloth"), " q")
+    press(start_showing("Check the cloth"), "", "Pick 13 of 30")
   })
 }
 

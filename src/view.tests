@@ -45,6 +45,54 @@ test "a small screen keeps the treadles and the warning" {
   expect text.contains("Press 2+4") and text.contains("Check the cloth") and not text.contains(">")
 }
 
+// The screen's words, however its lines were wrapped.
+fn words(state: State, size: (Int, Int) = (80, 24)) -> Text {
+  screen(scarf, state, size).join(" ").words().list().join(" ")
+}
+
+fn any_warning() -> (Doubt, Str) {
+  each(
+    (
+      Doubt.damaged_slot,
+      "Check the cloth. A save was damaged, so the bookmark may be one pick off.",
+    ),
+    (
+      Doubt.cut_short,
+      "Check the cloth. An earlier run was cut short, so the bookmark may be one pick off.",
+    ),
+  )
+}
+
+test "a warning is shown at every place, even the end, and only when there's doubt" {
+  (doubt, sentence) = any_warning()
+  size = each((80, 24), (40, 10))
+  for woven in 0..=14 {
+    expect words(:weaving(Position { woven, doubt }), size)
+      .contains("{sentence} Step until the screen matches the cloth, and then press Enter.")
+    expect not words(:weaving(Position { woven }), size).contains("cloth")
+  }
+}
+
+test "the question about a changed draft carries the warning" {
+  (doubt, sentence) = any_warning()
+  expect words(:asking(:draft_changed(Position { woven: 11, doubt })), each((80, 24), (40, 10)))
+    .contains("In the old one, pick 12 came next. {sentence} Which pick will you weave next")
+}
+
+test "each question says why it's asked, and offers no answer" {
+  (question, why) = each(
+    (Question.no_bookmark, "Nothing is saved in this bookmark yet."),
+    (Question.both_damaged, "Both slots of the bookmark are damaged, so your place is lost."),
+    (
+      Question.draft_changed(Position { woven: 11 }),
+      "The draft has changed. In the old one, pick 12 came next.",
+    ),
+  )
+
+  prompt = "Which pick will you weave next, from 1 to 14? > _ Enter: start there q: quit"
+  expect words(:asking(question)) == "scarf.draft {why} {prompt}"
+}
+
 test "treadles that are too wide to draw are still named" {
   text = screen("1+12+23+34+9000000000", :weaving(Position { woven: 0 }), (80, 24)).join("\n")
   expect text.contains("Press 1+12+23+34+9000000000")
