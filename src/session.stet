@@ -1,8 +1,10 @@
 // One run at the loom: where the weaver is, and what each of their commands does and saves.
+part proofs/session
+
 import ./bookmark { Bookmark }
 import ./draft { Sequence }
-import ./opening { Position, Question }
-import ./slots { Mark, Slots }
+import ./opening { Opening, Position, Question }
+import ./slots { Mark, Save, Slots }
 
 pub type State = asking(Question) | weaving(Position)
 
@@ -23,6 +25,11 @@ pub type Session {
   claim if @state is :weaving(position) {
     position.woven <= @picks.size and is_saved(@bookmark.slots, @fingerprint, position.woven)
   }
+  // If either slot were lost now, the other would resume within a pick of that place.
+  claim if @state is :weaving(position) {
+    is_near(@bookmark.slots.first, @fingerprint, position.woven, @picks.size)
+      and is_near(@bookmark.slots.second, @fingerprint, position.woven, @picks.size)
+  }
 
 spec fn is_saved(slots: Slots, fingerprint: u64, woven: Int) -> Bool {
   slots.newest() is some(save) and save.mark.fingerprint == fingerprint and save.mark.woven == woven
@@ -40,6 +47,20 @@ pub fn Session.start(take picks: Sequence, fingerprint: u64, take bookmark: Book
 
   claim before Bookmark.save(_, mark) {
     begins is :resume(position) and mark.woven == position.woven
+  }
+
+  claim if succeeds {
+    result.picks == old picks and result.fingerprint == fingerprint
+  }
+
+  // A power cut in that save costs nothing, and doesn't take a warning away.
+  claim before Bookmark.save(saved, mark) {
+    every cut: Cut {
+      begins is :resume(position)
+        and after_cut(saved.slots, mark, cut, fingerprint, old picks.size) is :resume(found)
+        and found.woven == position.woven
+        and (found.doubt is not none or position.doubt is none)
+    }
   }
 
   // From here on, the bookmark shows that a run is under way.
@@ -61,10 +82,12 @@ pub fn Session.start(take picks: Sequence, fingerprint: u64, take bookmark: Book
 // A command that makes no sense in the current state does nothing. If a save fails, the state stays
 // as it was, and the session has to end.
 pub fn Session.perform(edit self, command: Command) {
+  claim fails == Bookmark.save failed _
   claim if fails { @state == old @state }
+  claim @picks == old @picks and @fingerprint == old @fingerprint
 
-  // While there's a question, only an answer saves anything or ends it.
-  claim if old @state is :asking(_) and command is not :choose(_) {
+  // While there's a question, only an answer that's in the draft saves anything or ends it.
+  claim if old @state is :asking(_) and not (command is :choose(woven) and woven < @picks.size) {
     Bookmark.save never called and @state == old @state
   }
 
@@ -73,6 +96,10 @@ pub fn Session.perform(edit self, command: Command) {
       and command is :choose(woven)
       and woven < @picks.size {
     @state == :weaving(Position { woven })
+  }
+
+  claim before Bookmark.save(_, mark) {
+    if old @state is :asking(_) { command == :choose(mark.woven) }
   }
 
   // A step moves one pick unless the draft ends there, and only the weaver clears a warning.
@@ -86,9 +113,29 @@ pub fn Session.perform(edit self, command: Command) {
       and (now.doubt == was.doubt or command is :clear_warning)
   }
 
+  claim if command is :clear_warning and @state is :weaving(now) { now.doubt is none }
+
   // No save is over a pick away from the one before it, so losing one can't cost more.
   claim before Bookmark.save(_, mark) {
     if old @state is :weaving(was) { (mark.woven - was.woven).abs() <= 1 }
+  }
+
+  // However a power cut ends a save, the next run resumes at the place that was shown or the one
+  // that was asked for, and warns unless it's the one that was asked for.
+  claim before Bookmark.save(saved, mark) {
+    every cut: Cut {
+      if old @state is :weaving(was) and not shows_quit(old @bookmark.slots) {
+        after_cut(saved.slots, mark, cut, old @fingerprint, old @picks.size) is :resume(found)
+          and (found.woven == mark.woven or (found.woven == was.woven and found.doubt is not none))
+      }
+    }
+  }
+
+  // That holds until the weaver quits, which spares the next run a warning if there's none now.
+  claim if succeeds
+      and @state is :weaving(now)
+      and (old @state is :asking(_) or not shows_quit(old @bookmark.slots)) {
+    shows_quit(@bookmark.slots) == (command is :quit and now.doubt is none)
   }
 
   // Only a quit with no warning on the screen spares the next run a warning.
@@ -126,6 +173,7 @@ fn Session.choose(edit self, woven: Size) {
 
 fn Session.move_to(edit self, position: Position) {
   require position.woven <= @picks.size
+  proved require is_near(@bookmark.slots.newest(), @fingerprint, position.woven, @picks.size)
 
   @bookmark.save(Mark { fingerprint: @fingerprint, woven: position.woven })
   @state = :weaving(position)

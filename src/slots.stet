@@ -46,6 +46,10 @@ pub fn encode(save: Save) -> List<u8> {
 
 // Returns none unless the block holds a sound record.
 pub fn decode(block: [u8]) -> Save? {
+  claim if result is not none {
+    block.size >= 36 and block.le32(32) == crc.crc32(0, block[..32])
+  }
+
   checksum = try block.le32(checksum_at)
   if checksum != crc.crc32(0, block[..checksum_at]) or block.le32(0) != magic { return none }
 
@@ -73,6 +77,12 @@ pub fn Slots.newest(self) -> Save? {
   claim (result is none) == (@first is none and @second is none)
   claim result == @first or result == @second
 
+  // Of two saves that were made one after the other, it's the second, whatever places they hold.
+  claim if @first is some(first) and @second is some(second) {
+    (if second.counter == first.counter +% 1 { result == second })
+      and (if first.counter == second.counter +% 1 { result == first })
+  }
+
   match @older() {
     :first => @second
     :second => @first
@@ -83,6 +93,8 @@ pub fn Slots.has_damage(self) -> Bool { @first is none or @second is none }
 
 // The save that would make `mark` the newest.
 pub fn Slots.next_save(self, mark: Mark) -> Save {
+  claim if @newest() is some(save) { result.counter == save.counter +% 1 }
+
   Save { counter: if @newest() is some(save) { save.counter +% 1 } else { 0 }, mark }
 }
 
