@@ -26,6 +26,10 @@ Options is cli.Cli { draft as "DRAFT", bookmark as "BOOKMARK" }
 // How long a save that's under way has to finish after a signal.
 const grace = 5s
 
+// The session's claims cover every save, since there's no other way to change the bookmark.
+claim never uses Bookmark.save except [Session.start, Session.perform]
+claim never uses files except [files.read, Bookmark.open, Bookmark.save]
+
 type Failure { message: Text }
 
 // Returns the picks, and a fingerprint of the text that they came from.
@@ -63,6 +67,10 @@ fn check_bookmark_name(options: Options) {
 }
 
 fn start(options: Options) -> Session {
+  claim before Session.start(picks, fingerprint, _) {
+    any read_draft(_) returned found { found.0 == picks and found.1 == fingerprint }
+  }
+
   (picks, fingerprint) = read_draft(options.draft.path())
   {
     check_bookmark_name(options)

@@ -2,7 +2,7 @@
 import extra/tui
 import server/scenarios {
   CommandResult, HostProcess, becomes_true, read_file, read_file_bytes, run_command, start_command,
-  write_file, power_loss, set_disk_fault, wait,
+  write_file, power_loss, remove_file, set_disk_fault, wait,
 }
 
 const arguments = "scarf.draft scarf.bookmark"
@@ -310,5 +310,129 @@ test "whatever fails in an answer, it asks again or resumes at the answer" with 
     power_loss()
     resumed = start_showing("q: quit")
     expect is_showing(resumed, 20) or (screen(resumed).contains("Which pick") and not was_shown)
+  })
+}
+
+test "a wrong command line exits with 2" with scenarios {
+  with_loom(() => {
+    words = each("", "scarf.draft", "{arguments} more", "--fast {arguments}")
+    expect run_command(words, has_terminal: true).exit_code == 2
+    expect read_file("scarf.bookmark") is none
+  })
+}
+
+test "a second copy is kept out while the first is still asking" with scenarios {
+  with_loom(() => {
+    first = start_showing("Nothing is saved")
+    expect_refusal(arguments, "another copy is using scarf.bookmark")
+    press(first, "12\r", "Pick 12 of 30")
+    expect_refusal(arguments, "another copy is using scarf.bookmark")
+  })
+}
+
+test "once its bookmark is removed, a copy can't move the one that takes its place" with scenarios {
+  with_loom(() => {
+    first = start_at(12)
+    remove_file("scarf.bookmark")
+    second = start_at(20)
+    first.type_text(" ")
+    expect first.wait_for_exit(1s) == 1
+    expect first.terminal_output().contains("The last place saved was pick 12.")
+
+    quit(second)
+    expect not screen(start_showing("Pick 20 of 30")).contains("Check the cloth")
+  })
+}
+
+type Ending = quit | kill | hang_up | interrupt | power_cut
+type Mishap = nothing | newest_damaged | older_damaged | both_damaged | draft_edited
+type Action = forward | back | enter | second_copy | restart(Ending, Mishap)
+type Actions = List<Action> where it.size <= 12
+type FirstPick = Int where 1 <= it <= 30
+
+// What the rules in NOTES.md say of a weaver's day. `before` is the pick in the save before the
+// last, and pick 31 is the end.
+data Model { pick: Int, before: Int, is_warned: Bool = false }
+
+fn Model.save(edit self, pick: Int) {
+  @before = @pick
+  @pick = pick
+}
+
+fn expect_screen(loom: HostProcess, model: Model) {
+  wait(1s)
+  shown = screen(loom)
+  expect shown.contains(if model.pick == 31 { "Finished" } else { "Pick {model.pick} of 30" })
+  expect shown.contains("Check the cloth") == model.is_warned
+  if model.pick < 31 {
+    expect shown.contains("Press {["1", "2", "3+4  red"][(model.pick - 1) % 3]}")
+  }
+}
+
+fn end_run(loom: HostProcess, ending: Ending) {
+  match ending {
+    :quit => quit(loom)
+    :kill => loom.signal(:kill)
+    :hang_up => loom.signal(:hup)
+    :interrupt => loom.signal(:int)
+    :power_cut => power_loss()
+  }
+
+  expect loom.wait_for_exit(10s) is not none
+}
+
+fn cause(mishap: Mishap) {
+  saved = read_file_bytes("scarf.bookmark") else panic("there's no bookmark")
+  is_first_newest = (saved.le64(8) else 0) > (saved.le64(4096 + 8) else 0)
+  (newest, older) = if is_first_newest { (0, 4096) } else { (4096, 0) }
+  if mishap is :newest_damaged | :both_damaged { damage(newest + 24) }
+  if mishap is :older_damaged | :both_damaged { damage(older + 24) }
+  if mishap is :draft_edited {
+    write_file("scarf.draft", "{read_file("scarf.draft") else panic("there's no draft")} ")
+  }
+}
+
+test "a day at the loom agrees with a plain model" (first: FirstPick, actions: Actions)
+    with scenarios {
+  with_loom(() => {
+    var loom = start_at(first), model = Model { pick: first, before: first }
+    for action in actions {
+      match action {
+        :forward => {
+          loom.type_text(" ")
+          if model.pick < 31 { model.save(model.pick + 1) }
+        }
+        :back => {
+          loom.type_text("\x7f")
+          if model.pick > 1 { model.save(model.pick - 1) }
+        }
+        :enter => {
+          loom.type_text("\r")
+          model.is_warned = false
+        }
+        :second_copy => expect_refusal(arguments, "another copy is using scarf.bookmark")
+        :restart(ending, mishap) => {
+          end_run(loom, ending)
+          is_clean = ending is :quit and not model.is_warned
+          if is_clean { model.save(model.pick) }
+          cause(mishap)
+
+          if mishap is :both_damaged | :draft_edited {
+            saved = read_file_bytes("scarf.bookmark")
+            loom = start_showing("Which pick")
+            press(loom, " \x7f\r{first}", "That pick is")
+            expect read_file_bytes("scarf.bookmark") == saved
+            loom.type_text("\r")
+            model = Model { pick: first, before: first }
+          } else {
+            loom = start_showing("q: quit")
+            pick = if mishap is :newest_damaged { model.before } else { model.pick }
+            model = Model { pick, before: pick, is_warned: not (is_clean and mishap is :nothing) }
+          }
+        }
+      }
+
+      expect_screen(loom, model)
+    }
   })
 }
