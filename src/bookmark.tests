@@ -97,6 +97,12 @@ test "a slot that can't be read counts as damaged" {
   expect saved_place() == 7
 }
 
+test "a read that's refused isn't taken for damage" {
+  save_all([5, 6, 7])
+  Disk.read_at.answer_next(:failed(:denied))
+  expect Bookmark.open("mark") fails io.Error { reason: :denied, .. }
+}
+
 test "a file that's cut short keeps its first slot" {
   save_all([5, 6])
   Fs.files["mark"].truncate(5000)
@@ -134,4 +140,14 @@ test "a save fails if the file was removed or replaced" {
   var bookmark = Bookmark.open("mark")
   if each(false, true) { io.remove("mark") } else { io.save("mark", io.read("mark")) }
   expect bookmark.save(Mark { fingerprint: 7, woven: 7 }) fails io.Error { reason: :changed, .. }
+}
+
+test "blanking a slot spares a file that has taken the bookmark's place" {
+  save_all([5, 6])
+  bookmark = Bookmark.open("mark")
+  io.remove("mark")
+  save_all([20, 21])
+  replacement = Fs.files["mark"]
+  bookmark.retract(each(Slot.all))
+  expect Fs.files["mark"] == replacement
 }

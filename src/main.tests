@@ -155,6 +155,7 @@ test "it refuses what it can't use, and writes nothing" with scenarios {
     )
     expect_refusal("lost scarf.bookmark", "can't read the draft: \"lost\": no such file or folder")
     expect_refusal("scarf.draft bad.draft", "the bookmark's name has to end in .bookmark")
+    expect_refusal("scarf.draft a.bookmark.draft", "the bookmark's name has to end in .bookmark")
     expect_refusal("odd.bookmark ./odd.bookmark", "the bookmark and the draft are the same file")
     expect run_command(arguments)
       == CommandResult { exit_code: 1, stderr: "loom: this needs a terminal\n" }
@@ -318,6 +319,35 @@ test "a wrong command line exits with 2" with scenarios {
     words = each("", "scarf.draft", "{arguments} more", "--fast {arguments}")
     expect run_command(words, has_terminal: true).exit_code == 2
     expect read_file("scarf.bookmark") is none
+  })
+}
+
+test "it needs a terminal for both the keys and the screen" with scenarios {
+  with_loom(() => {
+    loom = if each(false, true) {
+      start_command(arguments, piped_input: "12\r".bytes, has_terminal: true)
+    } else {
+      start_command(arguments, has_piped_output: true, has_terminal: true)
+    }
+
+    expect loom.wait_for_exit(1s) == 1
+    expect read_file("scarf.bookmark") is none
+  })
+}
+
+test "a step isn't shown until a slow disk has it, and a signal lets it finish" with scenarios {
+  with_loom(() => {
+    loom = start_at(12)
+    set_disk_fault(:slow(1s))
+    loom.type_text(" ")
+    wait(500ms)
+    expect is_showing(loom, 12)
+    loom.signal(:term)
+    expect loom.wait_for_exit(10s) == 128 + 15
+
+    set_disk_fault(:ok)
+    power_loss()
+    press(start_showing("Pick 13 of 30"), "", "An earlier run was cut short")
   })
 }
 

@@ -25,6 +25,13 @@ test "names and notes" {
   expect woven(`[1 "weft: red" 2] x2`) == "1 2 1 2"
 }
 
+test "a colon further on doesn't turn picks into a name" {
+  expect woven("[1 2 [rose: 3]] x2") == "1 2 3 1 2 3"
+  expect woven("[1 2 # next: the hem\n3]") == "1 2 3"
+  expect mistake("[1 2] rose: 3]") == "1:7 expected a treadle's number"
+  expect mistake("[1 2\nrose: 3]") == "2:1 expected a treadle's number"
+}
+
 test "a mistake is reported where it is" {
   expect mistake("# nothing") == "1:10 the draft has no picks"
   expect mistake("1\n [2 [3]") == "2:2 this [ has no ] after it"

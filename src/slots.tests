@@ -33,6 +33,20 @@ test "blank and short blocks aren't sound" {
   expect decode(encode(save_at(1, 1))[..35]) is none
 }
 
+// A record with another first or second word, and a checksum to match.
+fn record_with(word: Size, value: u32) -> List<u8> {
+  var record = copy encode(save_at(1, 1))[..32]
+  for index, byte in value.le_bytes() { record[4 * word + index] = byte }
+  record.put_le32(crc.crc32(0, record))
+  record
+}
+
+test "another format's record isn't sound, and only a 1 means that the weaver quit" {
+  expect decode(record_with(0, 0)) is none
+  expect decode(record_with(1, 1))?.mark.has_quit == true
+  expect decode(record_with(1, 2))?.mark.has_quit == false
+}
+
 test "saves alternate, and a step backward wins" {
   var slots = Slots {}, written = List<Slot>()
   for woven in [5, 6, 7, 6] {

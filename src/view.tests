@@ -3,14 +3,17 @@ import ./notation
 
 const scarf = `[hem: 1+3 2+4] x2 [rose: 1 [2 "red" 3] x2] x2`
 
-fn screen(text: Str, state: State, size: (Int, Int)) -> List<Text> {
+fn render(text: Str, state: State, size: (Int, Int), keys: Str = "") -> Frame {
   picks = notation.parse(text)
   var session = ui.Session.new(size), typed = ""
-  frame = session.render((edit provider) => with ui.View = edit provider {
+  session.send_keys(keys)
+  session.render((edit provider) => with ui.View = edit provider {
     _ = show("scarf.draft", picks, state, edit typed)
   })
+}
 
-  frame.text().lines().map(line => copy line.trim_end())
+fn screen(text: Str, state: State, size: (Int, Int), keys: Str = "") -> List<Text> {
+  render(text, state, size, keys).text().lines().map(line => copy line.trim_end())
 }
 
 test "the whole screen" {
@@ -91,6 +94,36 @@ test "each question says why it's asked, and offers no answer" {
 
   prompt = "Which pick will you weave next, from 1 to 14? > _ Enter: start there q: quit"
   expect words(:asking(question)) == "scarf.draft {why} {prompt}"
+}
+
+test "a warning stands out" {
+  position = Position { woven: 1, doubt: :cut_short }
+  state = each(State.weaving(position), State.asking(:draft_changed(position)))
+  runs = render(scarf, state, (80, 24)).runs().flat_map(row => row)
+  expect runs.first_where(run => run.text.contains("Check the cloth"))?.style
+    == Style { color: :yellow, bold: true }
+}
+
+test "an answer is shown with its pick, before it's entered" {
+  expect screen(scarf, :asking(:no_bookmark), (80, 24), "13")[4..10] == [
+    " > 13_",
+    "",
+    " That pick is 2  red",
+    " rose: round 2 of 2, pick 4 of 5",
+    " repeat: round 2 of 2, pick 1 of 2",
+    "",
+  ]
+}
+
+test "the end of the draft shows no treadles to press" {
+  shown = words(:weaving(Position { woven: 14 }))
+  expect shown.starts_with("Finished") and shown.contains("The whole draft is woven: 14 picks.")
+  expect not shown.contains("Press") and not shown.contains(">")
+}
+
+test "treadles that don't fit on one line go on to the next" {
+  text = screen("1+2+3+4+5+6+7+8+9+10+11+12", :weaving(Position { woven: 0 }), (20, 10))
+  expect text.join("").replace(" ", "").contains("Press1+2+3+4+5+6+7+8+9+10+11+12")
 }
 
 test "treadles that are too wide to draw are still named" {
