@@ -63,6 +63,9 @@ fn read_slot(file: io.File, slot: Slot) -> Save? {
 pub fn Bookmark.save(edit self, mark: Mark) {
   claim if succeeds { @slots.newest() is some(save) and save.mark == mark }
   claim if fails { @slots == old @slots }
+  claim if succeeds {
+    @slots == (old @slots).holding((old @slots).older(), (old @slots).next_save(mark))
+  }
 
   // The newest sound slot is never touched.
   claim before io.File.write_at(_, at, block) {
