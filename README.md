@@ -1,5 +1,5 @@
 # Loom Bookmark
-Keeps a handweaver's place in a long draft. Throw the shuttle, tap Space, and see which treadles to press next. Each step is flushed to the disk before it's shown, so a sudden power loss costs one pick at most.
+Keeps a handweaver's place in a long draft. Throw the shuttle, tap Space, and see which treadles to press next. Each step is flushed to the disk before it's shown, so a sudden power loss costs one pick at most. A failing disk can cost one more (see Limits).
 
     stet build
     tmp/main scarf.draft scarf.bookmark
@@ -38,17 +38,31 @@ If a save was damaged or the last run was cut short, it resumes from the newest 
 It's a file of two slots, each in its own block of 4,096 bytes, with a counter and a CRC-32. src/slots.stet gives the layout. The program holds an `flock` on it while it runs.
 
 ## What's proved
-- The pick that's looked up for a place is the one you'd reach by writing every repeat out, and the total is the length of that list. Reading the draft's text and drawing the screen are only tested.
-- A slot reads back as it was written. The latest save is the newest whatever place it holds, and losing either slot leaves that save or the one before.
-- The slots share no block. A save never writes to the newest sound slot, and is written and flushed before it counts. A failed save doesn't move your place.
-- A step moves exactly one pick, except at the draft's ends, and no save while you weave is more than a pick from the one before.
-- A run resumes only from the newest sound save, and only if that has this draft's fingerprint. Otherwise it asks, and saves nothing until you answer.
-- A run that resumes has a warning unless both slots are sound and the newest was saved by a quit. Steps don't clear a warning, and nor does a quit.
+The numbers are those of the rules in NOTES.md. No proof says that a file call succeeds, so it's the tests that show that a good draft and bookmark are accepted.
+
+**The right treadles (1).** The pick that's looked up for a place is the one you'd reach by writing every repeat out, and the total is the length of that list. Picks and repeats are kept in the order they're added. No pick uses a treadle above the draft's highest, which sets the chart's width. A repeat's round and pick numbers add up to how far you are through it. Reading the draft's text and drawing the screen are only tested.
+
+**One pick at most, and a warning (2, 3).**
+- A slot reads back as it was written, and counts as sound only if its checksum matches. The slots share no block.
+- A save never writes to the newest sound slot, and is written and flushed before it counts. A failed save doesn't move your place in that run.
+- A step moves exactly one pick, except at the draft's ends. While you weave, both slots hold a place in this draft within a pick of yours.
+- If a power cut keeps, drops or tears a step's save, the next run resumes at the place you were shown or the one you asked for, and has a warning unless it's the one you asked for. A cut in the save that starts a run costs nothing, and takes no warning away. The proof supposes that a cut touches only the slot that's being written, that the other is really on the disk (see Limits), and that no step follows a quit, which is tested.
+- A run that resumes has a warning unless both slots are sound and the newest was saved by a quit. Steps don't clear a warning, and nor does a quit. Showing it is only tested.
+
+**The latest save wins (4).** It's the newest whatever place it holds, and losing either slot leaves that save or the one before. At startup the file is flushed before it's read, and each slot is taken from its own block, unless the disk fails to read one.
+
+**Asking (5).** A run resumes only from the newest sound save, and only if that has this draft's fingerprint, which is the CRC-64 of all the text that was read. Otherwise it asks, and saves nothing until you answer with a pick that's in the draft. Then it saves just that place. Opening the bookmark may create an empty file, but changes no byte of one, and nothing but those saves and the ones above writes to it.
+
+**The lock (6).** The bookmark is read only after an exclusive lock has been taken. That the lock keeps a second copy out is only tested.
 
 ## What's only tested
-- That the checksum notices a torn slot, and the fingerprint (a CRC-64) a changed draft. Random damage would get past the checksum about once in four billion times.
-- Reading the slots from the file at startup, and that the lock keeps a second copy out.
-- The keys, and the whole program under kills, power cuts, torn writes and a failing disk. Those run on a simulated machine, and test/at_the_loom.py kills the built program and damages its file.
+- That the checksum notices a torn slot, and the fingerprint a changed draft, even one of the same length. Random damage would get past the checksum about once in four billion times.
+- The notation and the screen. Generated drafts are followed from their text to the treadles, the large digits, the repeats and the chart. Each digit is compared with a picture, and each warning and question with its words.
+- Every key, and that the screen is painted only after the save.
+- A power cut while an answer is saved, blanking a slot after a failed flush, and stopping when the bookmark is removed or replaced.
+- The whole program under kills, signals, power cuts, torn writes, a failing disk and second copies. Those run on a simulated machine, and test/at_the_loom.py kills the built program and damages its file. No real power cut was tried.
+
+Indexes and arithmetic that the compiler couldn't prove safe are checked as the program runs. If such a check failed, the run would end as one that was cut short.
 
 ## Limits
 - All of it relies on a disk that has really kept what it says it has flushed.
