@@ -135,6 +135,36 @@ test "if the slot isn't blanked they can cost one more pick, but no more, and ne
   expect places_after(each(:blanking_fails, :after_a_kill)) == [2, 3, 4]
 }
 
+// What's on the disk itself, if each flush that failed saved nothing. FakeDisk is kinder: when a
+// block's flush fails for a second time, it keeps what the first one lost.
+fn really_saved() -> Slots {
+  var saved = Slots {}
+  for write in Disk.write_at.calls {
+    flush = Disk.sync_yielding.calls.first_where(sync => sync.start_index > write.start_index)
+    if flush?.result is some(:done) {
+      slot = slots.Slot.all.first_where(slot => slot.offset == write.args.at) else panic("no slot")
+      saved = saved.holding(slot, slots.decode(write.args.data))
+    }
+  }
+
+  saved
+}
+
+test "a slot whose flush keeps failing doesn't fall further behind with each run" {
+  _ = run([:choose(0), :forward])
+  for woven in 1..=4 {
+    var session = start()
+    expect session.state == at(woven, :cut_short)
+    Disk.failing_syncs = 1
+    Disk.open.answer_next(:failed(:read_only))
+    expect session.perform(:forward) fails io.Error { reason: :other, .. }
+  }
+
+  // The weaver last saw 4. A power cut tears the next run's first save.
+  torn = Bookmark.open("mark").slots.older()
+  expect really_saved().holding(torn, none).newest()?.mark.woven == 4
+}
+
 type Move = forward | back
 type Moves = List<Move> where it.size <= 12
 
