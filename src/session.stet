@@ -63,6 +63,11 @@ pub fn Session.start(take picks: Sequence, fingerprint: u64, take bookmark: Book
     }
   }
 
+  // What was read may only be in memory, so no place is shown while a slot is as it was found.
+  claim if succeeds and result.state is :weaving(_) {
+    is_rewritten(result.bookmark.slots, old bookmark.slots)
+  }
+
   // From here on, the bookmark shows that a run is under way.
   claim if succeeds and begins is :resume(_) {
     result.bookmark.slots.newest()?.mark.has_quit == false
@@ -95,7 +100,7 @@ pub fn Session.perform(edit self, command: Command) {
       and old @state is :asking(_)
       and command is :choose(woven)
       and woven < @picks.size {
-    @state == :weaving(Position { woven })
+    @state == :weaving(Position { woven }) and is_rewritten(@bookmark.slots, old @bookmark.slots)
   }
 
   claim before Bookmark.save(_, mark) {

@@ -168,6 +168,38 @@ test "a slot whose flush keeps failing doesn't fall further behind with each run
 type Move = forward | back
 type Moves = List<Move> where it.size <= 12
 
+fn expect_really_near(shown: Size) {
+  saved = really_saved()
+  for slot in [saved.first, saved.second] {
+    if slot is some(save) { expect (save.mark.woven - shown).abs() <= 1 }
+  }
+}
+
+test "however many flushes fail, no slot on the disk is over a pick from the last place shown" {
+  _ = run([:choose(1), :forward])
+  var shown: Size = 2
+  for _ in 0..3 {
+    // In each run, every flush fails after the first few, and the slot may not be blanked either.
+    bookmark = Bookmark.open("mark")
+    Disk.syncs_before_failure = each(0..4)
+    if each(false, true) { Disk.open.answer_next(:failed(:read_only)) }
+    step = each(Command.forward, :back)
+    {
+      var session = Session.start(notation.parse("1 x5"), 7, bookmark)
+      for _ in 0..4 {
+        :weaving(position) = session.state else panic("it asked")
+        shown = position.woven
+        expect_really_near(shown)
+        session.perform(step)
+      }
+    } catch io.Error(_) {}
+
+    expect_really_near(shown)
+    _ = io.open_to_write("mark", create: false) catch _ {}  // Uses up a refusal that's left over.
+    Disk.syncs_before_failure = none
+  }
+}
+
 // `shown` is the last place that the weaver saw, and `wanted` the one that their last key asked
 // for.
 test "after power cuts at any moment, the place is the one shown or the one asked for" (

@@ -24,3 +24,8 @@ spec fn is_near(slot: Save?, fingerprint: u64, woven: Int, picks: Int) -> Bool {
 }
 
 spec fn shows_quit(slots: Slots) -> Bool { slots.newest() is some(save) and save.mark.has_quit }
+
+// A slot only changes by a save that's been flushed, so both of these are really on the disk.
+spec fn is_rewritten(slots: Slots, found: Slots) -> Bool {
+  slots.first != found.first and slots.second != found.second
+}
