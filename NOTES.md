@@ -1,8 +1,8 @@
 # Notes
 
 ## Open questions about the spec
-- **Must rule 2 hold on a disk that has already failed a flush?** Today it can break there. Linux goes on serving a save whose flush failed, so the program blanks that slot. If it can't, because it's killed in that save or the disk refuses the blanking too, the next run resumes from a save that's only in memory. A power cut that tears that run's first save then leaves the bookmark two picks from the cloth: the step that failed, and one more. The weaver is told to check the cloth, but the warning says one pick. A run can't tell such a save from a real one, and writing it again at startup would let two ordinary power cuts cost two picks. A third slot would mend it, but the spec asks for two.
-- **When "may" a torn write have happened?** A power cut can also drop a write whole, which leaves two sound slots and a lost pick. So the weaver is told whenever a slot is damaged, and also whenever the last run didn't end with the weaver quitting. That takes one more save at the start of each run and one at its end.
+- **Must rule 2 hold on a disk that has already failed a flush?** Today it can break there, by one more pick. Linux goes on serving a save whose flush failed, so the program blanks that slot. If it can't, because it's killed in that save or the disk refuses the blanking too, the next run can't tell that save from a real one. If that run's first save is then torn by a power cut, or fails too, the bookmark can end up a pick from the last place shown, and so two from the cloth. A bookmark that was cut down to one slot, and then fails a flush as it grows back, can do the same. The weaver is told to check the cloth. Writing every step to both slots in turn would mend the first case, for a second flush at each pick. The spec asks for one write to the older slot, so that's what's built.
+- **When "may" a torn write have happened?** A power cut can also drop a write whole, which leaves two sound slots and a lost pick. So the weaver is told whenever a slot is damaged, and also whenever the last run didn't end with the weaver quitting. That takes a save in both slots at the start of each run, and one more at its end.
 - **What counts as a changed draft?** Any change to the file's bytes, even in a comment. Asking once too often costs less than weaving from the wrong place.
 - **What if there's no bookmark yet?** The program asks there too, since a missing file may be a lost bookmark or a mistyped name, and the cloth may be half woven.
 

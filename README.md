@@ -45,8 +45,8 @@ The numbers are those of the rules in NOTES.md. No proof says that a file call s
 **One pick at most, and a warning (2, 3).**
 - A slot reads back as it was written, and counts as sound only if its checksum matches. The slots share no block.
 - A save never writes to the newest sound slot, and is written and flushed before it counts. A failed save doesn't move your place in that run.
-- A step moves exactly one pick, except at the draft's ends. While you weave, both slots hold a place in this draft within a pick of yours.
-- If a power cut keeps, drops or tears a step's save, the next run resumes at the place you were shown or the one you asked for, and has a warning unless it's the one you asked for. A cut in the save that starts a run costs nothing, and takes no warning away. The proof supposes that a cut touches only the slot that's being written, that the other is really on the disk (see Limits), and that no step follows a quit, which is tested.
+- A step moves exactly one pick, except at the draft's ends. While you weave, both slots hold a place in this draft within a pick of yours, and both were written and flushed by this run.
+- If a power cut keeps, drops or tears a step's save, the next run resumes at the place you were shown or the one you asked for, and has a warning unless it's the one you asked for. A cut in the saves that start a run costs nothing, and takes no warning away. The proof supposes that a cut touches only the slot that's being written, that the slot which a run resumes from is really on the disk (see Limits), and that no step follows a quit, which is tested.
 - A run that resumes has a warning unless both slots are sound and the newest was saved by a quit. Steps don't clear a warning, and nor does a quit. Showing it is only tested.
 
 **The latest save wins (4).** It's the newest whatever place it holds, and losing either slot leaves that save or the one before. At startup the file is flushed before it's read, and each slot is taken from its own block, unless the disk fails to read one.
@@ -59,6 +59,7 @@ The numbers are those of the rules in NOTES.md. No proof says that a file call s
 - That the checksum notices a torn slot, and the fingerprint a changed draft, even one of the same length. Random damage would get past the checksum about once in four billion times.
 - The notation and the screen. Generated drafts are followed from their text to the treadles, the large digits, the repeats and the chart. Each digit is compared with a picture, and each warning and question with its words.
 - Every key, and that the screen is painted only after the save.
+- That flushes which keep failing, run after run, leave the disk within a pick of the last place shown.
 - A power cut while an answer is saved, blanking a slot after a failed flush, and stopping when the bookmark is removed or replaced.
 - The whole program under kills, signals, power cuts, torn writes, a failing disk and second copies. Those run on a simulated machine, and test/at_the_loom.py kills the built program and damages its file. No real power cut was tried.
 
@@ -66,4 +67,4 @@ Indexes and arithmetic that the compiler couldn't prove safe are checked as the 
 
 ## Limits
 - All of it relies on a disk that has really kept what it says it has flushed.
-- A disk that fails can cost two picks. That takes a failed flush, a slot that can't then be blanked (the program is killed, or the disk refuses that too), and a power cut that tears the next run's first save. You're still told to check the cloth. So after a disk error, look two picks each way.
+- A disk that fails can cost two picks: the step that it failed to save, and one more. That takes a failed flush and two other mishaps, which the first question in NOTES.md describes. You're still told to check the cloth. So after a disk error, look two picks each way.

@@ -53,7 +53,7 @@ pub fn Session.start(take picks: Sequence, fingerprint: u64, take bookmark: Book
     result.picks == old picks and result.fingerprint == fingerprint
   }
 
-  // A power cut in that save costs nothing, and doesn't take a warning away.
+  // A power cut in those saves costs nothing, and doesn't take a warning away.
   claim before Bookmark.save(saved, mark) {
     every cut: Cut {
       begins is :resume(position)
@@ -76,6 +76,8 @@ pub fn Session.start(take picks: Sequence, fingerprint: u64, take bookmark: Book
   state: State = match opening.decide(bookmark.slots, bookmark.was_empty, fingerprint, picks.size) {
     :ask(question) => :asking(question)
     :resume(position) => {
+      // The place goes in both slots, since a failed flush may have left the newest in memory only.
+      bookmark.save(Mark { fingerprint, woven: position.woven })
       bookmark.save(Mark { fingerprint, woven: position.woven })
       :weaving(position)
     }

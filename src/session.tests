@@ -78,7 +78,7 @@ test "a second power cut, as the next run starts, doesn't cost a second pick" {
   expect session.perform(:forward) fails io.Error { .. }
   Disk.restart(0)
 
-  lose_power_at_startup(each(0..6), each(0..seeds))
+  lose_power_at_startup(each(0..8), each(0..seeds))
   expect run([]) is :weaving(Position { woven: 3, doubt: some(_) })
 }
 
@@ -113,7 +113,7 @@ fn fail_a_flush(how: FailedFlush) {
 // with a warning.
 fn places_after(how: FailedFlush) -> List<Size> {
   var places = Set<Size>()
-  for changes in 0..6 {
+  for changes in 0..8 {
     for seed in 0..seeds {
       fail_a_flush(how)
       lose_power_at_startup(changes, seed)
@@ -133,6 +133,15 @@ test "a failed flush and then a power cut cost only the step that failed" {
 // This is the open question about rule 2 in NOTES.md. The 2 is the place that it's about.
 test "if the slot isn't blanked they can cost one more pick, but no more, and never in silence" {
   expect places_after(each(:blanking_fails, :after_a_kill)) == [2, 3, 4]
+}
+
+test "a second failed flush, as the next run starts, costs that pick too" {
+  fail_a_flush(:blanking_fails)
+  bookmark = Bookmark.open("mark")
+  Disk.failing_syncs = 1
+  expect Session.start(notation.parse("1 x5"), 7, bookmark) fails io.Error { reason: :other, .. }
+  Disk.restart(0)
+  expect run([]) == at(2, :damaged_slot)
 }
 
 // What's on the disk itself, if each flush that failed saved nothing. FakeDisk is kinder: when a
