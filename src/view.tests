@@ -96,6 +96,11 @@ test "each question says why it's asked, and offers no answer" {
   expect words(:asking(question)) == "scarf.draft {why} {prompt}"
 }
 
+// The first question in NOTES.md has the case, which looks like any other damaged slot.
+test "a warning allows for the second pick that a failing disk can cost" {
+  expect words(:weaving(Position { woven: 2, doubt: :damaged_slot })).contains("two")
+}
+
 test "a warning stands out" {
   position = Position { woven: 1, doubt: :cut_short }
   state = each(State.weaving(position), State.asking(:draft_changed(position)))
