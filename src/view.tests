@@ -53,17 +53,14 @@ fn words(state: State, size: (Int, Int) = (80, 24)) -> Text {
   screen(scarf, state, size).join(" ").words().list().join(" ")
 }
 
-fn any_warning() -> (Doubt, Str) {
-  each(
-    (
-      Doubt.damaged_slot,
-      "Check the cloth. A save was damaged, so the bookmark may be one pick off.",
-    ),
-    (
-      Doubt.cut_short,
-      "Check the cloth. An earlier run was cut short, so the bookmark may be one pick off.",
-    ),
+// A warning that isn't cleared comes back as `cut_short`, so each has to allow for the worst case.
+fn any_warning() -> (Doubt, Text) {
+  (doubt, cause) = each(
+    (Doubt.damaged_slot, "A save was damaged"),
+    (Doubt.cut_short, "An earlier run was cut short"),
   )
+
+  (doubt, "Check the cloth. {cause}, so the bookmark may be a pick or two off.")
 }
 
 test "a warning is shown at every place, even the end, and only when there's doubt" {
