@@ -67,4 +67,4 @@ Indexes and arithmetic that the compiler couldn't prove safe are checked as the 
 
 ## Limits
 - All of it relies on a disk that has really kept what it says it has flushed.
-- A disk that fails can cost two picks: the step that it failed to save, and one more. That takes a failed flush and two other mishaps, which the first question in NOTES.md describes. You're still told to check the cloth. So after a disk error, look two picks each way.
+- A disk that fails can cost two picks: the step that it failed to save, and one more. That takes a failed flush and two other mishaps, which the first question in NOTES.md describes. You're still told to check the cloth, and that's why a warning says "a pick or two".

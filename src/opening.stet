@@ -1,7 +1,7 @@
 // Decides how a run begins: by resuming, perhaps with a warning, or by asking for the place.
 import ./slots { Slots }
 
-// Why the saved place may be one pick away from the cloth.
+// Why the saved place may not match the cloth.
 pub type Doubt =
   | damaged_slot  // The latest save may be the one that was torn.
   | cut_short     // The weaver didn't quit, so a save may have been lost without a trace.

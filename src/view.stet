@@ -102,7 +102,7 @@ fn warning(doubt: Doubt) -> Text {
     :cut_short => "An earlier run was cut short"
   }
 
-  "Check the cloth. {cause}, so the bookmark may be one pick off."
+  "Check the cloth. {cause}, so the bookmark may be a pick or two off."
 }
 
 fn draw_weaving(title: Str, picks: Sequence, position: Position) {
