@@ -67,6 +67,25 @@ test "the end of the draft can be unwoven" with scenarios {
   })
 }
 
+test "a finished draft that's edited isn't said to have had another pick" with scenarios {
+  with_loom(() => {
+    quit(start_at(30), " q")
+    write_file("scarf.draft", "{scarf} # edited")
+    _ = start_showing("The draft has changed. In the old one, you had woven 30 picks.")
+  })
+}
+
+test "a save that fails at the end of the draft names the end" with scenarios {
+  with_loom(() => {
+    loom = start_at(30)
+    press(loom, " ", "Finished")
+    set_disk_fault(:error)
+    loom.type_text("\x7f")
+    expect loom.wait_for_exit(1s) == 1
+    expect loom.terminal_output().contains("The last place saved was the end of the draft.")
+  })
+}
+
 test "a changed draft is asked about, and stray keys don't answer" with scenarios {
   with_loom(() => {
     quit(start_at(12))
