@@ -86,6 +86,25 @@ test "a save that fails at the end of the draft names the end" with scenarios {
   })
 }
 
+test "a save that fails names the place that was on the screen, wherever that is" with scenarios {
+  with_loom(() => {
+    loom = start_at(each(1..=30))
+    loom.type_text(" ")
+    wait(1s)
+    (heading, _) = screen(loom).trim().cut_text(" of 30")
+    place = if heading.starts_with("Finished") {
+      "the end of the draft"
+    } else {
+      heading.lower_ascii()
+    }
+
+    set_disk_fault(:error)
+    loom.type_text("\x7f")
+    expect loom.wait_for_exit(1s) == 1
+    expect loom.terminal_output().contains("The last place saved was {place}.")
+  })
+}
+
 test "a changed draft is asked about, and stray keys don't answer" with scenarios {
   with_loom(() => {
     quit(start_at(12))

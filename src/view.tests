@@ -79,6 +79,14 @@ test "the question about a changed draft carries the warning" {
     .contains("In the old one, pick 12 came next. {sentence} Which pick will you weave next")
 }
 
+test "the question about a changed draft names a pick only if that can be the answer" {
+  woven = each(0..20)
+  asking = State.asking(:draft_changed(Position { woven }))
+  can_answer = screen(scarf, asking, (80, 24), "{woven + 1}").join(" ").contains("That pick is")
+  expect words(asking).contains("pick {woven + 1} came next") == can_answer
+  expect words(asking).contains("you had woven {woven} picks") != can_answer
+}
+
 test "each question says why it's asked, and offers no answer" {
   (question, why) = each(
     (Question.no_bookmark, "Nothing is saved in this bookmark yet."),
