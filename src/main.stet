@@ -89,7 +89,9 @@ fn perform(edit current: Session, command: Command) {
   tasks.uncanceled(forever, () => current.perform(command)) catch cause {
     var message = "can't save the bookmark: {cause}."
     if current.state is :weaving(position) {
-      message += " The last place saved was pick {position.woven + 1}."
+      is_finished = position.woven == current.picks.size
+      place = if is_finished { "the end of the draft" } else { "pick {position.woven + 1}" }
+      message += " The last place saved was {place}."
     }
 
     fail Failure { message }

@@ -66,7 +66,10 @@ fn woven_before(typed: Str, picks: Sequence) -> Size? {
 
 fn draw_question(title: Str, picks: Sequence, question: Question, typed: Str) {
   ui.label(title, style: faint)
-  ui.text(explanation(question), style: if question is :no_bookmark { strong } else { alarm })
+  ui.text(
+    explanation(question, picks),
+    style: if question is :no_bookmark { strong } else { alarm },
+  )
   ui.label("")
   ui.text("Which pick will you weave next, from 1 to {picks.size}?")
   ui.label("> {typed}_", style: strong)
@@ -85,12 +88,18 @@ fn draw_question(title: Str, picks: Sequence, question: Question, typed: Str) {
   ui.label("Enter: start there   q: quit", style: faint)
 }
 
-fn explanation(question: Question) -> Text {
+fn explanation(question: Question, picks: Sequence) -> Text {
   match question {
     :no_bookmark => "Nothing is saved in this bookmark yet."
     :both_damaged => "Both slots of the bookmark are damaged, so your place is lost."
     :draft_changed(position) => {
-      was = "The draft has changed. In the old one, pick {position.woven + 1} came next."
+      place = if position.woven < picks.size {
+        "pick {position.woven + 1} came next"
+      } else {
+        "you had woven {position.woven.with_noun("pick", "picks")}"
+      }
+
+      was = "The draft has changed. In the old one, {place}."
       if position.doubt is some(doubt) { "{was} {warning(doubt)}" } else { was }
     }
   }
