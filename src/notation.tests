@@ -18,6 +18,10 @@ test "picks, repeats and comments" {
   expect woven("\u{feff}# hem: [5] x9\r\n1 # 2\r\n[ # a: b\r\n3]x2\r\n") == "1 3 3"
 }
 
+test "a comment ends at a carriage return, as an old Mac's lines do" {
+  expect woven("1 2 # hem\r3 4\r5 6\r") == "1 2 3 4 5 6"
+}
+
 test "names and notes" {
   place = parse(`[ 2/2 twill : [bård: 1+2 "red, #4 [thick]" x3]] 3`).locate(1)
   expect place.pick == Pick { treadles: [1, 2], note: "red, #4 [thick]" }
