@@ -93,3 +93,24 @@ test "a damaged draft is read or refused" (position: u8, replacement: Char) {
   at = Int(position) % text.size
   _ = mistake("{text[..at]}{replacement}{text[at + 1..]}")
 }
+
+// Scraps that can begin or end a comment, a name or a note, whether or not they make a sound draft.
+table Scrap | text: Str {
+  pick      | "1"
+  comment   | "2 # hem"
+  open      | "[3"
+  name      | "rose: 4]"
+  close     | "5] x2"
+  quote     | "6 \"red"
+  end_quote | "7\""
+}
+
+fn reading(text: Str) -> Text {
+  found = mistake(text)
+  if found == "no mistake" { woven(text) } else { found }
+}
+
+test "a draft means the same, and has its mistakes in the same place, however its lines end" {
+  lines = List.filled_by(3, _ => each(Scrap.all).text)
+  expect reading(lines.join(each("\r\n", "\r"))) == reading(lines.join("\n"))
+}
