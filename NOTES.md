@@ -23,6 +23,7 @@
 - A slot that the disk can't read counts as damaged.
 - Ctrl-H counts as Backspace, since some terminals send it for that key.
 - A key that's held down repeats, and each repeat is a step.
+- A draft is UTF-8 text, whose lines end in LF, CR LF or CR.
 - The draft is read once, at startup, so an edit is noticed by the next run.
 - A step past the last pick shows "Finished", and can be undone.
 - It needs a terminal. It exits with 0 after a quit, 2 for a wrong command line, and 1 for any other failure.

@@ -14,8 +14,9 @@ const note_endings = ascii_set("\"\n")
 pub fn parse(text: Str) -> Sequence fails scan.ParseError {
   claim if succeeds { result.size > 0 }
 
-  // Some editors begin a file with a byte-order mark.
-  var input = scan.new(text.trim_prefix("\u{feff}"), scan.Comments { line: "#" })
+  // Some editors begin a file with a byte-order mark, and some end its lines with CR LF or CR.
+  plain = text.trim_prefix("\u{feff}").replace("\r\n", "\n").replace("\r", "\n")
+  var input = scan.new(plain, scan.Comments { line: "#" })
   picks = parse_sequence(edit input) catch e {
     fail match e {
       scan.ParseError(mistake) => mistake
