@@ -136,6 +136,16 @@ test "treadles that don't fit on one line go on to the next" {
   expect text.join("").replace(" ", "").contains("Press1+2+3+4+5+6+7+8+9+10+11+12")
 }
 
+test "a treadle's number isn't split between two lines" {
+  lines = screen("1+12+13+14+15+16+17+18+19+20", :weaving(Position { woven: 0 }), (23, 10))
+  expect lines[3..5] == [" Press 1+12+13+14+15+", " 16+17+18+19+20"]
+}
+
+test "a repeat's line that's too long doesn't end in a wrong number" {
+  lines = screen("[rosepath border: 1 x25] x30", :weaving(Position { woven: 288 }), (41, 24))
+  expect lines[11] == " rosepath border: round 12 of 30, pick …"
+}
+
 test "treadles that are too wide to draw are still named" {
   text = screen("1+12+23+34+9000000000", :weaving(Position { woven: 0 }), (80, 24)).join("\n")
   expect text.contains("Press 1+12+23+34+9000000000")
