@@ -146,6 +146,35 @@ test "a repeat's line that's too long doesn't end in a wrong number" {
   expect lines[11] == " rosepath border: round 12 of 30, pick …"
 }
 
+// The numbers on a screen, apart from any that an ellipsis shows to be cut short.
+fn numbers(lines: [Text]) -> Set<Text> {
+  var found = Set<Text>(), digits = ""
+  for char in (lines.join("\n") + "\n").chars {
+    if char.is_digit() {
+      digits.push_char(char)
+    } else {
+      if not digits.is_empty() and char != '…' { found.add(digits) }
+      digits = ""
+    }
+  }
+
+  found
+}
+
+test "at any width, a number is shown whole or is marked as cut" {
+  text = each(
+    "[border: 101+102+103+104+105+106+107+108+109+110 \"weft 3456\" x250] x300",
+    "[border: 1+2 \"the weft is number 3456\" x250] x300",
+  )
+
+  position = Position { woven: 54_321 }
+  (state, keys) = each((State.weaving(position), ""), (State.asking(:no_bookmark), "54322"))
+  whole = numbers(screen(text, state, (200, 40), keys))
+  for columns in 10..100 {
+    expect numbers(screen(text, state, (columns, 40), keys)).difference(whole).is_empty()
+  }
+}
+
 test "treadles that are too wide to draw are still named" {
   text = screen("1+12+23+34+9000000000", :weaving(Position { woven: 0 }), (80, 24)).join("\n")
   expect text.contains("Press 1+12+23+34+9000000000")
