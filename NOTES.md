@@ -25,5 +25,6 @@
 - A key that's held down repeats, and each repeat is a step.
 - A draft is UTF-8 text, whose lines end in LF, CR LF or CR.
 - The draft is read once, at startup, so an edit is noticed by the next run.
+- On a narrow screen, treadles go on to the next line after a plus, and any other line that's cut ends in an ellipsis. It takes five rows to show a warning and the treadles together.
 - A step past the last pick shows "Finished", and can be undone.
 - It needs a terminal. It exits with 0 after a quit, 2 for a wrong command line, and 1 for any other failure.

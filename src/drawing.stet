@@ -48,11 +48,12 @@ pub fn chart(edit frame: Frame, top: Int, picks: Sequence, woven: Size) {
   heading = treadles.map(treadle => "{treadle}".pad_start(treadle_width)).join("")
   frame.put(margin, top, heading, Style { dim: true })
 
+  note_width = max(frame.columns - margin - treadles.size * treadle_width - 2, 0)
   first = max(woven - min(picks_behind, room / 2), 0)
   for index in first..min(first + room, picks.size) {
     pointer = if index == woven { ">" } else { " " }
     number = "{index + 1}".pad_start(number_width)
-    line = "{pointer} {number} {chart_row(picks.locate(index).pick, treadles)}"
+    line = "{pointer} {number} {chart_row(picks.locate(index).pick, treadles, note_width)}"
     frame.put(0, top + 1 + index - first, line, Style {
       dim: index < woven,
       reverse: index == woven,
@@ -60,7 +61,7 @@ pub fn chart(edit frame: Frame, top: Int, picks: Sequence, woven: Size) {
   }
 }
 
-fn chart_row(pick: Pick, treadles: [Treadle]) -> Text {
+fn chart_row(pick: Pick, treadles: [Treadle], note_width: Size) -> Text {
   marks = treadles.map(treadle => if pick.treadles.has(treadle) { "  ■" } else { "  ·" }).join("")
-  "{marks}  {pick.note}"
+  "{marks}  {tui.truncate(pick.note, note_width)}"
 }

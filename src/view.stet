@@ -78,7 +78,7 @@ fn draw_question(title: Str, picks: Sequence, question: Question, typed: Str) {
   // The preview lets the weaver match a number to the cloth before it's saved.
   if woven_before(typed, picks) is some(woven) {
     place = picks.locate(woven)
-    ui.text("That pick is {describe_pick(place.pick)}")
+    draw_pick("That pick is", place.pick, Style {})
     for repeat in place.repeats { ui.label(describe_progress(repeat)) }
   } else if not typed.is_empty() {
     ui.text("The draft has no such pick.", style: alarm)
@@ -135,14 +135,14 @@ fn draw_weaving(title: Str, picks: Sequence, position: Position) {
   if is_finished {
     ui.text("The whole draft is woven: {picks.size.with_noun("pick", "picks")}.", style: strong)
   } else {
-    ui.text("Press {describe_pick(picks.locate(position.woven).pick)}", style: strong)
+    draw_pick("Press", picks.locate(position.woven).pick, strong)
   }
 
   ui.canvas((edit frame) => draw_details(edit frame, picks, position.woven))
   ui.label("Space: next pick   Backspace: unweave   q: quit", style: faint)
 }
 
-// These get whatever room is left, so a small terminal never loses the treadles or a warning.
+// These get whatever room is left, so they never crowd out the treadles or a warning.
 fn draw_details(edit frame: Frame, picks: Sequence, woven: Size) {
   var row = 1
   if woven < picks.size {
@@ -152,7 +152,7 @@ fn draw_details(edit frame: Frame, picks: Sequence, woven: Size) {
     }
 
     for repeat in place.repeats {
-      frame.put(0, row, describe_progress(repeat), Style {})
+      frame.put(0, row, tui.truncate(describe_progress(repeat), frame.columns), Style {})
       row += 1
     }
 
@@ -162,8 +162,19 @@ fn draw_details(edit frame: Frame, picks: Sequence, woven: Size) {
   drawing.chart(edit frame, row, picks, woven)
 }
 
-fn describe_pick(pick: Pick) -> Text {
-  if pick.note.is_empty() { pick.treadling() } else { "{pick.treadling()}  {pick.note}" }
+// Treadles that need several lines are broken after a plus, since half of 16 would read as 1.
+fn draw_pick(lead: Str, pick: Pick, style: Style) {
+  ui.with_size(height: :fit, (columns, _) => {
+    var lines = "", line = "{lead} "
+    for index, treadle in pick.treadles {
+      piece = if index + 1 < pick.treadles.size { "{treadle}+" } else { "{treadle}" }
+      if line.size + piece.size > columns { lines += replace(edit line, "") + "\n" }
+      line += piece
+    }
+
+    if not pick.note.is_empty() { line += "  {pick.note}" }
+    ui.text(lines + line, style: style)
+  })
 }
 
 fn describe_progress(repeat: Progress) -> Text {

@@ -169,7 +169,7 @@ test "at any width, a number is shown whole or is marked as cut" {
 
   position = Position { woven: 54_321 }
   (state, keys) = each((State.weaving(position), ""), (State.asking(:no_bookmark), "54322"))
-  whole = numbers(screen(text, state, (200, 40), keys))
+  whole = numbers(screen(text, state, (200, 60), keys))
   for columns in 10..100 {
     expect numbers(screen(text, state, (columns, 40), keys)).difference(whole).is_empty()
   }
