@@ -20,6 +20,10 @@ pub fn Bookmark.open(path: Path) -> Bookmark {
   claim before io.File.lock(_, _, is_shared) { not is_shared }
   claim before io.File.read_exact(_, _, _) { io.File.lock returned _ }
 
+  // The lock lasts as long as its handle, so the one handle that's opened is locked and kept.
+  claim io.open_to_write.calls.size <= 1
+  claim before io.open_to_write(opened, _, _) { opened == path }
+
   // The slots are flushed, under the lock, before they're trusted.
   claim before io.File.sync(_) { io.File.lock returned _ }
   claim before io.File.read_exact(_, _, _) { io.File.sync returned _ }
