@@ -16,13 +16,13 @@
 
 ## Other rules
 - A warning stays on the screen through steps, so the weaver can move to match the cloth. If they quit without clearing it, the next run warns again.
-- Closing the terminal, or any signal that ends the program, counts as a run that was cut short. A save that's under way gets five seconds to finish first, unless the signal is a kill.
+- Closing the terminal, or any signal that ends the program, counts as a run that was cut short. A step's save gets five seconds to finish first after a hangup, an interrupt or a request to terminate.
 - The question has no default answer, and the stepping keys can't answer it.
 - The question about a changed draft names the pick that came next in the old one. If the new draft has no such pick, it says how many were woven.
 - If a save fails, or the bookmark is removed or replaced during a run, the step isn't shown. The program stops, and names the last place that it showed, if there was one.
 - A slot that the disk can't read counts as damaged.
 - Ctrl-H counts as Backspace, since some terminals send it for that key.
-- A key that's held down repeats, and each repeat is a step.
+- A key that's held down repeats, and each repeat is a step. So is a stepping key that's pressed while the program starts, before its screen appears.
 - A draft is UTF-8 text, whose lines end in LF, CR LF or CR.
 - The draft is read once, at startup, so an edit is noticed by the next run.
 - On a narrow screen, treadles go on to the next line after a plus, and any other line that's cut ends in an ellipsis. It takes five rows to show a warning and the treadles together.

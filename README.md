@@ -40,7 +40,7 @@ It's a file of two slots, each in its own block of 4,096 bytes, with a counter a
 ## What's proved
 The numbers are those of the rules in NOTES.md. No proof says that a file call succeeds, so it's the tests that show that a good draft and bookmark are accepted.
 
-**The right treadles (1).** The pick that's looked up for a place is the one you'd reach by writing every repeat out, and the total is the length of that list. Picks and repeats are kept in the order they're added. No pick uses a treadle above the draft's highest, which sets the chart's width. A repeat's round and pick numbers add up to how far you are through it. Reading the draft's text and drawing the screen are only tested.
+**The right treadles (1).** The pick that's looked up for a place is the one you'd reach by writing every repeat out, and the total is the length of that list. Picks and repeats are kept in the order they're added. No pick uses a treadle above the draft's highest, which sets the chart's width. As a repeat's round and pick numbers are worked out, they add up to how far you are through it. Listing every repeat around a pick, reading the draft's text and drawing the screen are only tested.
 
 **One pick at most, and a warning (2, 3).**
 - A slot reads back as it was written, and counts as sound only if its checksum matches. The slots share no block.
@@ -53,11 +53,11 @@ The numbers are those of the rules in NOTES.md. No proof says that a file call s
 
 **Asking (5).** A run resumes only from the newest sound save, and only if that has this draft's fingerprint, which is the CRC-64 of all the text that was read. Otherwise it asks, and saves nothing until you answer with a pick that's in the draft. Then it saves just that place. Opening the bookmark may create an empty file, but changes no byte of one, and nothing but those saves and the ones above writes to it.
 
-**The lock (6).** The bookmark is read only after an exclusive lock has been taken. That the lock keeps a second copy out is only tested.
+**The lock (6).** The bookmark is opened once, and its slots are read only after an exclusive lock has been taken. That the lock keeps a second copy out is only tested.
 
 ## What's only tested
 - That the checksum notices a torn slot, and the fingerprint a changed draft, even one of the same length. Random damage would get past the checksum about once in four billion times.
-- The notation and the screen. Generated drafts are followed from their text to the treadles, the large digits, the repeats and the chart. Each digit is compared with a picture, and each warning and question with its words.
+- The notation and the screen. Generated drafts are followed from their text to the treadles, the large digits, the repeats and the chart. Each digit is compared with a picture, and each warning and question with its words. At every width from 10 columns to 99, a number is shown whole or is marked as cut.
 - Every key, and that the screen is painted only after the save.
 - That flushes which keep failing, run after run, leave the disk within a pick of the last place shown.
 - A power cut while an answer is saved, blanking a slot after a failed flush, and stopping when the bookmark is removed or replaced.
@@ -67,4 +67,5 @@ Indexes and arithmetic that the compiler couldn't prove safe are checked as the 
 
 ## Limits
 - All of it relies on a disk that has really kept what it says it has flushed.
+- A tap counts once the screen has moved. If the disk stalls and you weave on, a power cut loses every tap that was still waiting.
 - A disk that fails can cost two picks: the step that it failed to save, and one more. That takes a failed flush and two other mishaps, which the first question in NOTES.md describes. You're still told to check the cloth, and that's why a warning says "a pick or two".
