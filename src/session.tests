@@ -185,6 +185,7 @@ fn expect_really_near(shown: Size) {
 }
 
 test "however many flushes fail, no slot on the disk is over a pick from the last place shown" {
+  set_time_limit(120s)
   _ = run([:choose(1), :forward])
   var shown: Size = 2
   for _ in 0..3 {
