@@ -1,20 +1,23 @@
 # Notes
 
 ## Open questions about the spec
-- **Must rule 2 hold on a disk that has already failed a flush?** Today it can break there, by one more pick. Linux goes on serving a save whose flush failed, so the program blanks that slot. If it can't, because it's killed in that save or the disk refuses the blanking too, the next run can't tell that save from a real one. If that run's first save is then torn by a power cut, or fails too, the bookmark can end up a pick from the last place shown, and so two from the cloth. A bookmark that was cut down to one slot, and then fails a flush as it grows back, can do the same. The weaver is told to check the cloth. Writing every step to both slots in turn would mend the first case, for a second flush at each pick. The spec asks for one write to the older slot, so that's what's built.
-- **When "may" a torn write have happened?** A power cut can also drop a write whole, which leaves two sound slots and a lost pick. So the weaver is told whenever a slot is damaged, and also whenever the last run didn't end with the weaver quitting. That takes a save in both slots at the start of each run, and one more at its end.
-- **What counts as a changed draft?** Any change to the file's bytes, even in a comment. Asking once too often costs less than weaving from the wrong place.
-- **What if there's no bookmark yet?** The program asks there too, since a missing file may be a lost bookmark or a mistyped name, and the cloth may be half woven.
+None.
 
 ## Rules that must always hold
-1. The treadles that I'm shown are the ones my draft has at that pick, with all its repeats written out.
-2. A pick is on the disk before I'm shown it, and a power cut at any moment costs me one pick at most. (The first open question has the one known breach.)
+1. The treadles that I'm shown are those of my draft written out in full, with every repeat, reuse, reversal and tabby, however I came to that pick.
+2. A pick is on the disk before I'm shown it, and a power cut at any moment costs me one pick at most. (A disk that has failed a flush can cost one more, which README.md states under Limits.)
 3. When a pick may have been lost, I'm told to check the cloth.
 4. My latest save wins, even if it was a step backward.
 5. If both slots are damaged or my draft has changed, I'm asked for my place, and nothing is written until I answer.
 6. A second copy of the program can't move my bookmark.
+7. Along an unbroken stretch of tabby, the same turn never comes twice running.
+8. Every draft that was accepted before reuse, reversal and tabby keeps its picks, and its bookmark resumes as before.
 
 ## Other rules
+- Each step is one write, to the older slot. A run also saves in both slots as it starts, and once more at a quit.
+- Any run that was cut short brings a warning, even if both slots are sound, since a power cut can drop a write whole.
+- Any change to the draft's bytes, even in a comment, makes it a changed draft.
+- A missing bookmark brings the question, since it may be a lost one or a mistyped name.
 - A warning stays on the screen through steps, so the weaver can move to match the cloth. If they quit without clearing it, the next run warns again.
 - Closing the terminal, or any signal that ends the program, counts as a run that was cut short. A step's save gets five seconds to finish first after a hangup, an interrupt or a request to terminate.
 - The question has no default answer, and the stepping keys can't answer it.
@@ -24,6 +27,17 @@
 - Ctrl-H counts as Backspace, since some terminals send it for that key.
 - A key that's held down repeats, and each repeat is a step. So is a stepping key that's pressed while the program starts, before its screen appears.
 - A draft is UTF-8 text, whose lines end in LF, CR LF or CR.
+- `[@rose]` holds what's inside the brackets of the latest repeat named rose to have closed before it in the text, without what followed that `]`. Reusing a repeat doesn't close the repeats inside it again.
+- A reuse's name runs to the `]`, is trimmed, and must match exactly. `[@a: 1 2]` is a repeat named `@a`, and a repeat with no name can't be reused.
+- After a repeat's `]` may come its count, `reversed` and `tabby(…)`, in any order and once each. Neither word may follow a bare pick, or run into a letter or a digit.
+- `reversed` weaves a repeat's picks in the opposite order, inner repeats included. Only the repeat that it's written on is shown as "(reversed)".
+- `tabby(1 2)` has exactly two picks, on different treadles. One goes before each pick of the repeat, after all reversing, from the innermost tabby around that pick.
+- Tabby picks take turns, through rounds and from one repeat into the next, and start again at the first after a pick with no tabby. Turns go by position and not by treadle, so `[3] tabby(1 2) [4] tabby(2 1)` has treadle 1 for both.
+- A tabby pick is numbered, counted, stepped, saved and chosen like any other, and shows "tabby" before its note.
+- The repeat lines count in weaving order and leave tabby picks out. A tabby pick shows the lines of the pick after it.
+- The chart has columns for every tabby's treadles, even one whose turn never comes.
+- A draft is refused if it has over 2^56 picks or repeats over 100 deep, once reuse and tabby are counted in. A pick's own count, as in `7 x2`, adds no depth.
+- A short draft opens and steps at once, in little memory, however many picks it makes.
 - The draft is read once, at startup, so an edit is noticed by the next run.
 - On a narrow screen, treadles go on to the next line after a plus, and any other line that's cut ends in an ellipsis. It takes five rows to show a warning and the treadles together.
 - A step past the last pick shows "Finished", and can be undone.

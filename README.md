@@ -68,4 +68,4 @@ Indexes and arithmetic that the compiler couldn't prove safe are checked as the 
 ## Limits
 - All of it relies on a disk that has really kept what it says it has flushed.
 - A tap counts once the screen has moved. If the disk stalls and you weave on, a power cut loses every tap that was still waiting.
-- A disk that fails can cost two picks: the step that it failed to save, and one more. That takes a failed flush and two other mishaps, which the first question in NOTES.md describes. You're still told to check the cloth, and that's why a warning says "a pick or two".
+- A disk that fails can cost two picks: the step that it failed to save, and one more. Linux goes on serving a save whose flush failed, so the program blanks that slot. If it's killed first, or the disk refuses that too, the next run takes the save for a real one, and the second pick is lost if that run's first save is torn or fails. A bookmark that was cut down to one slot, and fails a flush as it grows back, can do the same. You're still told to check the cloth, and that's why a warning says "a pick or two".

@@ -130,7 +130,7 @@ test "a failed flush and then a power cut cost only the step that failed" {
   expect places_after(:blanked) == [3]
 }
 
-// This is the open question about rule 2 in NOTES.md. The 2 is the place that it's about.
+// This is the limit on rule 2 that README.md states. The 2 is the place that it's about.
 test "if the slot isn't blanked they can cost one more pick, but no more, and never in silence" {
   expect places_after(each(:blanking_fails, :after_a_kill)) == [2, 3, 4]
 }

@@ -101,7 +101,7 @@ test "each question says why it's asked, and offers no answer" {
   expect words(:asking(question)) == "scarf.draft {why} {prompt}"
 }
 
-// The first question in NOTES.md has the case, which looks like any other damaged slot.
+// README.md has the case under Limits. It looks like any other damaged slot.
 test "a warning allows for the second pick that a failing disk can cost" {
   expect words(:weaving(Position { woven: 2, doubt: :damaged_slot })).contains("two")
 }
