@@ -243,6 +243,13 @@ test "the Enter that started the program doesn't clear a warning" with scenarios
   })
 }
 
+test "a stepping key that's pressed before the first screen counts" with scenarios {
+  with_loom(() => {
+    quit(start_at(12))
+    press(start_command(arguments, has_terminal: true), " ", "Pick 13 of 30")
+  })
+}
+
 test "with both slots damaged, it asks" with scenarios {
   with_loom(() => {
     quit(start_at(12))
