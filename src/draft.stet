@@ -1,5 +1,5 @@
 // A draft's picks and repeats, and how to find one pick among them. Repeats are never written out,
-// so a draft takes no more memory than its text, however much cloth it makes.
+// and a reuse shares its body, so memory grows with a draft's text and not with its cloth.
 part proofs/draft
 
 pub type Treadle = Int where it >= 1
@@ -22,7 +22,7 @@ pub type Sequence {
   claim @size == @items.sum(item => item.size())
   claim every item in @items { item.highest_treadle() <= @highest_treadle }
 
-pub type Repeat { name: Text, body: Sequence, times: Times, size: Size }
+pub type Repeat { name: Text, body: Frozen<Sequence>, times: Times, size: Size }
   claim @size == @times * @body.size
 
 // How far a pick is through one of the repeats around it. Both numbers count from 1.
@@ -66,7 +66,7 @@ fn Item.highest_treadle(self) -> Treadle {
   }
 }
 
-pub fn Repeat.new(name: Str, take body: Sequence, times: Times) -> Repeat {
+pub fn Repeat.new(name: Str, take body: Frozen<Sequence>, times: Times) -> Repeat {
   claim fails == (times * old body.size > Size.largest())
   claim if succeeds {
     picks_of(:repeat(result)) == repeated(written_out(old body.items), times)

@@ -1,7 +1,8 @@
 // Reads the text of a draft, as README.md describes it.
 //
 //     draft  = item+
-//     item   = (pick | "[" (name ":")? item+ "]") ("x" number)?
+//     item   = (pick | repeat) ("x" number)?
+//     repeat = "[" (name ":")? item+ "]" | "[@" name "]"
 //     pick   = number ("+" number)* note?
 import scan { Scanner }
 import ./draft { Item, Pick, Repeat, Sequence, Times, Treadle }
@@ -10,18 +11,28 @@ const digits = ascii_set("0123456789")
 const name_endings = ascii_set(":[]\"#\n")
 const note_endings = ascii_set("\"\n")
 
+const deepest = 100
+const too_deep = "repeats can be nested {deepest} deep at most"
+
+// What's inside a pair of brackets. `depth` is how deep brackets nest in it, with every reuse
+// written out. A pick's own count, as in `7 x2`, has no brackets and so adds nothing.
+data Body { picks: Frozen<Sequence>, depth: Int }
+
+// For each name, the body of the latest repeat of that name to have closed.
+type Named = Map<Text, Body>
+
 // Fails with the line and column of the first mistake.
 pub fn parse(text: Str) -> Sequence fails scan.ParseError {
   claim if succeeds { result.size > 0 }
 
   // Some editors begin a file with a byte-order mark, and some end its lines with CR LF or CR.
   plain = text.trim_prefix("\u{feff}").replace("\r\n", "\n").replace("\r", "\n")
-  var input = scan.new(plain, scan.Comments { line: "#" })
-  picks = parse_sequence(edit input) catch e {
+  var input = scan.new(plain, scan.Comments { line: "#" }), named = Map<Text, Body>()
+  (picks, _) = parse_sequence(edit input, edit named, 0) catch e {
     fail match e {
       scan.ParseError(mistake) => mistake
       draft.TooManyPicks(_) => input.error("this makes more picks than can be counted")
-      TooDeep(_) => input.error("repeats can be nested 100 deep at most")
+      TooDeep(_) => input.error(too_deep)
     }
   }
 
@@ -31,35 +42,66 @@ pub fn parse(text: Str) -> Sequence fails scan.ParseError {
   picks
 }
 
-// Reads items up to a closing bracket or the end of the text.
-fn parse_sequence(edit input: Scanner) -> Sequence {
+// Reads items up to a closing bracket or the end of the text, and returns them with their depth.
+// `level` is the number of brackets that are open around them.
+fn parse_sequence(edit input: Scanner, edit named: Named, level: Int) -> (Sequence, Int) {
   max_depth 101  // The draft itself is one level.
 
-  var picks = Sequence.new()
+  var picks = Sequence.new(), depth = 0
   while input.skip_to_token() is some(next) and next != ']' {
-    picks.add(if next == '[' { parse_repeat(edit input) } else { parse_pick(edit input) })
+    if next == '[' {
+      (repeat, inner_depth) = parse_repeat(edit input, edit named, level + 1)
+      picks.add(:repeat(repeat))
+      depth = max(depth, inner_depth + 1)
+    } else {
+      picks.add(parse_pick(edit input))
+    }
   }
 
-  picks
+  (picks, depth)
 }
 
-fn parse_repeat(edit input: Scanner) -> Item {
+// Returns the repeat, and the depth of its body. `level` counts its own brackets too.
+fn parse_repeat(edit input: Scanner, edit named: Named, level: Int) -> (Repeat, Int) {
   start = input.offset()
   input.expect_token("[")
-  name = parse_name(edit input)
-  body = parse_sequence(edit input)
-  if not input.eat_token("]") { fail input.error_at(start, "this [ has no ] after it") }
-  if body.size == 0 { fail input.error_at(start, "this repeat has no picks") }
+  (name, body) = match parse_name(edit input) {
+    none if input.eat_token("@") => parse_reuse(edit input, named, start)
+    given => {
+      (picks, depth) = parse_sequence(edit input, edit named, level)
+      close_repeat(edit input, start)
+      if picks.size == 0 { fail input.error_at(start, "this repeat has no picks") }
 
-  :repeat(Repeat.new(name, body, parse_times(edit input) else 1))
+      (given else "", Body { picks: Frozen.of(picks), depth })
+    }
+  }
+
+  if level + body.depth > deepest { fail input.error_at(start, too_deep) }
+  if not name.is_empty() { named[name] = body }
+
+  (Repeat.new(name, body.picks, parse_times(edit input) else 1), body.depth)
 }
 
-// Returns "" and consumes nothing if the repeat has no name.
-fn parse_name(edit input: Scanner) -> Text {
+// Reads what follows the @ of a reuse that begins at `start`.
+fn parse_reuse(edit input: Scanner, named: Named, start: Size) -> (Text, Body) {
+  name = input.eat_until(']').trim()
+  close_repeat(edit input, start)
+  body = named.get(name)
+    else fail input.error_at(start, "no repeat named \"{name}\" has closed before this")
+
+  (name, body)
+}
+
+fn close_repeat(edit input: Scanner, start: Size) {
+  if not input.eat_token("]") { fail input.error_at(start, "this [ has no ] after it") }
+}
+
+// Consumes nothing if there's no name.
+fn parse_name(edit input: Scanner) -> Text? {
   var ahead = input
   _ = ahead.skip_to_token()
   name = ahead.eat_until_one_of(name_endings)
-  if not ahead.eat(":") { return "" }
+  if not ahead.eat(":") { return none }
 
   input = ahead
   name.trim()
@@ -70,7 +112,7 @@ fn parse_pick(edit input: Scanner) -> Item {
   times = parse_times(edit input) else return pick
   var body = Sequence.new()
   body.add(pick)
-  :repeat(Repeat.new("", body, times))
+  :repeat(Repeat.new("", Frozen.of(body), times))
 }
 
 fn parse_treadles(edit input: Scanner) -> List<Treadle> {

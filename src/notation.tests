@@ -59,6 +59,63 @@ test "repeats nest 100 deep" {
     == "1:102 repeats can be nested 100 deep at most"
 }
 
+test "a reuse holds what's inside the brackets, and takes a count of its own" {
+  expect woven(`[rose: 1 2 x2] x3 4 [@rose] 5 [@rose] x2`)
+    == "1 2 2 1 2 2 1 2 2 4 1 2 2 5 1 2 2 1 2 2"
+
+  place = parse(`[rose: [bud: 1 "red"] 2] [@rose]`).locate(2)
+  expect place.pick == Pick { treadles: [1], note: "red" }
+  expect place.repeats.map(repeat => repeat.name) == ["rose", "bud"]
+}
+
+test "a reuse takes the latest repeat of its name to have closed" {
+  expect woven("[block A: 1] x3 [block A: [@block A] 2] [@ block A ] x2") == "1 1 1 1 2 1 2 1 2"
+  expect woven("[a: [a: 1] 2] [@a]") == "1 2 1 2"
+  expect woven("[a: [b: 1] 2] [@b] [b: 3]") == "1 2 1 3"
+  expect woven("[a: [b: 1]] [b: 2] [@a] [@b]") == "1 2 1 2"
+  expect woven("[a: 1] [ # again\n @a\n]") == "1 1"
+}
+
+test "a name may begin with an @, or be one of the notation's words" {
+  text = "[@a: 1 2] [tabby: 3] [reversed: 4]"
+  expect woven(text) == "1 2 3 4"
+  expect List.filled_by(4, index => parse(text).locate(index).repeats[0].name)
+    == ["@a", "@a", "tabby", "reversed"]
+  expect woven("[a: 1] [@a: 2] [@@a] [@a]") == "1 2 2 1"
+}
+
+test "a reuse is refused unless a repeat of just that name has closed" {
+  expect mistake("[a: 1 [@a]]") == `1:7 no repeat named "a" has closed before this`
+  expect mistake("[a: 1]\n[@A]") == `2:1 no repeat named "A" has closed before this`
+  expect mistake("[@a] [a: 1]") == `1:1 no repeat named "a" has closed before this`
+  expect mistake("[a: 1] [@a 2]") == `1:8 no repeat named "a 2" has closed before this`
+  expect mistake("[1] [: 2] [@]") == `1:11 no repeat named "" has closed before this`
+  expect mistake("[a: 1] [@a") == "1:8 this [ has no ] after it"
+  expect mistake("[a: 1] [: @a]") == "1:11 expected a treadle's number"
+}
+
+fn nested(depth: Size, inside: Str) -> Text { "[".repeat(depth) + inside + "]".repeat(depth) }
+
+test "a reuse counts toward the depth, and a pick's own count doesn't" {
+  expect woven(nested(100, "7 x2")) == "7 7"
+
+  deep = "[deep: 1 {nested(59, "7 x2")} [2]]\n"
+  expect woven(deep + nested(40, "[@deep]")) == "1 7 7 2 1 7 7 2"
+  expect mistake(deep + nested(41, "[@deep]")) == "2:42 repeats can be nested 100 deep at most"
+
+  chain = "[a: 1]" + "\n[a: [@a]]".repeat(99)
+  expect parse(chain).locate(99).repeats.size == 100
+  expect mistake(chain + "\n[a: [@a]]") == "101:5 repeats can be nested 100 deep at most"
+}
+
+test "a reuse isn't copied, and counts toward the picks" {
+  doubling = "[a: 1 2]" + "\n[a: [@a] [@a]]".repeat(54)
+  picks = parse(doubling)
+  expect picks.size == Size.largest() - 2
+  expect picks.locate(picks.size - 1).pick.treadles == [2]
+  expect mistake(doubling + "\n[@a]") == "56:5 this makes more picks than can be counted"
+}
+
 type Small = Int where 1 <= it <= 3
 type Stroke = pick(Small, Small) | open | close(Small)
 type Strokes = List<Stroke> where it.size <= 14
