@@ -22,11 +22,22 @@ pub type Sequence {
   claim @size == @items.sum(item => item.size())
   claim every item in @items { item.highest_treadle() <= @highest_treadle }
 
-pub type Repeat { name: Text, body: Frozen<Sequence>, times: Times, size: Size }
-  claim @size == @times * @body.size
+// How a repeat's body is woven, which is what follows its closing bracket.
+pub data Manner { times: Times = 1, is_reversed: Bool = false }
 
-// How far a pick is through one of the repeats around it. Both numbers count from 1.
-pub data Progress { name: Text, round: Int, rounds: Int, pick: Int, picks_per_round: Int }
+pub type Repeat { name: Text, body: Frozen<Sequence>, manner: Manner, size: Size }
+  claim @size == @manner.times * @body.size
+
+// How far a pick is through one of the repeats around it. Both numbers count from 1, in the order
+// of weaving. `is_reversed` says that this repeat itself is marked so.
+pub data Progress {
+  name: Text,
+  is_reversed: Bool = false,
+  round: Int,
+  rounds: Int,
+  pick: Int,
+  picks_per_round: Int,
+}
 
 // A pick, and the repeats around it from the outermost in.
 pub data Place { pick: Pick, repeats: List<Progress> = [] }
@@ -40,8 +51,15 @@ pub spec fn written_out(items: [Item]) -> [Pick] { items.flat_map(item => picks_
 pub spec fn picks_of(item: Item) -> [Pick] {
   match item {
     :pick(pick) => [pick]
-    :repeat(repeat) => repeated(repeat.body.items.flat_map(inner => picks_of(inner)), repeat.times)
+    :repeat(repeat) => repeated(
+      round_of(repeat.body.items.flat_map(inner => picks_of(inner)), repeat.manner),
+      repeat.manner.times,
+    )
   }
+}
+
+pub spec fn round_of(body: [Pick], manner: Manner) -> [Pick] {
+  if manner.is_reversed { body.reversed() } else { body }
 }
 
 pub spec fn repeated(picks: [Pick], times: Int) -> [Pick] {
@@ -66,15 +84,17 @@ fn Item.highest_treadle(self) -> Treadle {
   }
 }
 
-pub fn Repeat.new(name: Str, take body: Frozen<Sequence>, times: Times) -> Repeat {
-  claim fails == (times * old body.size > Size.largest())
+pub fn Repeat.new(name: Str, take body: Frozen<Sequence>, manner: Manner) -> Repeat {
+  claim fails == (manner.times * old body.size > Size.largest())
   claim if succeeds {
-    picks_of(:repeat(result)) == repeated(written_out(old body.items), times)
+    picks_of(:repeat(result))
+        == repeated(round_of(written_out(old body.items), manner), manner.times)
       and result.name == name
   }
 
-  size = Size.of(times.checked_mul(body.size) else fail TooManyPicks {}) else fail TooManyPicks {}
-  Repeat { name, body, times, size }
+  product = manner.times.checked_mul(body.size) else fail TooManyPicks {}
+  size = Size.of(product) else fail TooManyPicks {}
+  Repeat { name, body, manner, size }
 }
 
 pub fn Sequence.new() -> Sequence {
@@ -124,7 +144,7 @@ pub fn Sequence.locate(self, woven: Size) -> Place {
 
 fn Repeat.locate(self, woven: Size) -> Place {
   require woven < @size
-  claim result.pick == repeated(written_out(@body.items), @times)[woven]
+  claim result.pick == picks_of(:repeat(self))[woven]
   claim every treadle in result.pick.treadles { treadle <= @body.highest_treadle }
   claim every progress in result.repeats { is_in_range(progress) }
 
@@ -132,20 +152,31 @@ fn Repeat.locate(self, woven: Size) -> Place {
   claim result.repeats.first() is some(outer)
     and (outer.round - 1) * outer.picks_per_round + (outer.pick - 1) == woven
     and outer.picks_per_round == @body.size
-    and outer.rounds == @times
+    and outer.rounds == @manner.times
+    and outer.is_reversed == @manner.is_reversed
     and outer.name == @name
 
   proof size_is_right(@body)
-  proof repeated_wraps(written_out(@body.items), @times, woven)
+  proof repeated_wraps(round_of(written_out(@body.items), @manner), @manner.times, woven)
   offset = woven % @body.size
-  var place = @body.locate(offset)
+  var place = @body.locate(if @manner.is_reversed { @body.size - 1 - offset } else { offset })
+  if @manner.is_reversed {
+    place.repeats = place.repeats.map(inner => inner.from_the_end())
+  }
+
   place.repeats.insert(0, Progress {
     name: @name,
+    is_reversed: @manner.is_reversed,
     round: woven / @body.size + 1,
-    rounds: @times,
+    rounds: @manner.times,
     pick: offset + 1,
     picks_per_round: @body.size,
   })
 
   place
+}
+
+// The same pick, counted as it's met when a repeat around this one is reversed.
+fn Progress.from_the_end(self) -> Progress {
+  Progress { ..self, round: @rounds - @round + 1, pick: @picks_per_round - @pick + 1 }
 }

@@ -7,7 +7,7 @@ fn sequence(items: [Item]) -> Sequence {
 }
 
 fn repeat(name: Str, items: [Item], times: Times) -> Item {
-  :repeat(Repeat.new(name, Frozen.of(sequence(items)), times))
+  :repeat(Repeat.new(name, Frozen.of(sequence(items)), Manner { times }))
 }
 
 fn scarf() -> Sequence {

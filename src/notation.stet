@@ -1,13 +1,15 @@
 // Reads the text of a draft, as README.md describes it.
 //
 //     draft  = item+
-//     item   = (pick | repeat) ("x" number)?
+//     item   = pick count? | repeat (count | "reversed")*
 //     repeat = "[" (name ":")? item+ "]" | "[@" name "]"
 //     pick   = number ("+" number)* note?
+//     count  = "x" number
 import scan { Scanner }
-import ./draft { Item, Pick, Repeat, Sequence, Times, Treadle }
+import ./draft { Item, Manner, Pick, Repeat, Sequence, Times, Treadle }
 
 const digits = ascii_set("0123456789")
+const word_bytes = ascii_set_where(byte => byte.is_letter() or byte.is_digit())
 const name_endings = ascii_set(":[]\"#\n")
 const note_endings = ascii_set("\"\n")
 
@@ -79,7 +81,7 @@ fn parse_repeat(edit input: Scanner, edit named: Named, level: Int) -> (Repeat, 
   if level + body.depth > deepest { fail input.error_at(start, too_deep) }
   if not name.is_empty() { named[name] = body }
 
-  (Repeat.new(name, body.picks, parse_times(edit input) else 1), body.depth)
+  (Repeat.new(name, body.picks, parse_manner(edit input)), body.depth)
 }
 
 // Reads what follows the @ of a reuse that begins at `start`.
@@ -107,12 +109,39 @@ fn parse_name(edit input: Scanner) -> Text? {
   name.trim()
 }
 
+// Reads what follows a repeat's closing bracket. It stops at the end of the last word, so that a
+// repeat with too many picks is reported on its own line.
+fn parse_manner(edit input: Scanner) -> Manner {
+  var times: Times? = none, is_reversed = false
+  loop {
+    var ahead = input
+    _ = ahead.skip_to_token()
+    start = ahead.offset()
+    if parse_times(edit ahead) is some(count) {
+      if times is not none { fail input.error_at(start, "this repeat has a count twice") }
+      times = count
+    } else if ahead.eat_keyword("reversed", word_bytes) {
+      if is_reversed { fail input.error_at(start, "this repeat has reversed twice") }
+      is_reversed = true
+    } else {
+      return Manner { times: times else 1, is_reversed }
+    }
+
+    input = ahead
+  }
+}
+
 fn parse_pick(edit input: Scanner) -> Item {
+  start = input.offset()
+  if input.eat_keyword("reversed", word_bytes) {
+    fail input.error_at(start, "reversed can only follow a repeat's ]")
+  }
+
   pick = Item.pick(Pick { treadles: parse_treadles(edit input), note: parse_note(edit input) })
   times = parse_times(edit input) else return pick
   var body = Sequence.new()
   body.add(pick)
-  :repeat(Repeat.new("", Frozen.of(body), times))
+  :repeat(Repeat.new("", Frozen.of(body), Manner { times }))
 }
 
 fn parse_treadles(edit input: Scanner) -> List<Treadle> {

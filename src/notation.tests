@@ -116,6 +116,28 @@ test "a reuse isn't copied, and counts toward the picks" {
   expect mistake(doubling + "\n[@a]") == "56:5 this makes more picks than can be counted"
 }
 
+test "a reversed repeat is woven from its end, inner repeats and all" {
+  expect woven("[border: 1 2 x2 [3 4] x2] x2 5 [@border] reversed")
+    == "1 2 2 3 4 3 4 1 2 2 3 4 3 4 5 4 3 4 3 2 2 1"
+  expect woven("[1 [2 3] reversed 4] reversed") == "4 2 3 1"
+  expect woven("[a: 1 2] reversed [@a]") == "2 1 1 2"
+  expect woven(each("[1 2] x2 reversed 3", "[1 2]reversed # a comment\n x2 3")) == "2 1 2 1 3"
+  expect parse(`[1+3 "red" 2] reversed`).locate(1).pick == Pick { treadles: [1, 3], note: "red" }
+}
+
+test "a count or a reversal is refused if it's given twice, or is out of place" {
+  expect mistake("[3 4] reversed x2 reversed") == "1:19 this repeat has reversed twice"
+  expect mistake("[3 4] x1 reversed\n x1") == "2:2 this repeat has a count twice"
+  expect mistake("3 reversed") == "1:3 reversed can only follow a repeat's ]"
+  expect mistake("[3 x2 reversed]") == "1:7 reversed can only follow a repeat's ]"
+  expect mistake("[3 4] reversed2") == "1:7 expected a treadle's number"
+}
+
+test "a repeat that makes too many picks is reported on its own line" {
+  expect mistake("[a: 1 x{Size.largest()}]\n[@a]\n\n2")
+    == "2:5 this makes more picks than can be counted"
+}
+
 type Small = Int where 1 <= it <= 3
 type Stroke = pick(Small, Small) | open | close(Small)
 type Strokes = List<Stroke> where it.size <= 14

@@ -184,5 +184,6 @@ fn describe_progress(repeat: Progress) -> Text {
     parts.push("pick {repeat.pick} of {repeat.picks_per_round}")
   }
 
-  "{if repeat.name.is_empty() { "repeat" } else { repeat.name }}: {parts.join(", ")}"
+  name = if repeat.name.is_empty() { "repeat" } else { repeat.name }
+  "{name}{if repeat.is_reversed { " (reversed)" } else { "" }}: {parts.join(", ")}"
 }

@@ -125,6 +125,21 @@ test "an answer is shown with its pick, before it's entered" {
   ]
 }
 
+test "the repeat lines count in weaving order, and mark the repeat that's reversed" {
+  text = "[border: 1 2 x2 [3 4] x2] x2 5 [@border] reversed"
+  lines = screen(text, :weaving(Position { woven: 16 }), (80, 24))
+  expect lines[0].starts_with(" Pick 17 of 22 ") and lines[3] == " Press 3"
+  expect lines[11..14]
+    == [" border (reversed): pick 2 of 7", " repeat: round 1 of 2, pick 2 of 2", ""]
+
+  twice = screen("[[rose: 1 2 3 4 5 6] reversed x2] reversed", :asking(:no_bookmark), (80, 24), "1")
+  expect twice[6..9] == [
+    " That pick is 1",
+    " repeat (reversed): pick 1 of 12",
+    " rose (reversed): round 1 of 2, pick 1 of 6",
+  ]
+}
+
 test "the end of the draft shows no treadles to press" {
   shown = words(:weaving(Position { woven: 14 }))
   expect shown.starts_with("Finished") and shown.contains("The whole draft is woven: 14 picks.")

@@ -29,7 +29,7 @@ proof fn item_size(item: Item) {
     }
 
     size_of_parts(repeat.body.items)
-    repeated_size(written_out(repeat.body.items), repeat.times)
+    repeated_size(round_of(written_out(repeat.body.items), repeat.manner), repeat.manner.times)
   }
 }
 
