@@ -1,12 +1,12 @@
 // Reads the text of a draft, as README.md describes it.
 //
 //     draft  = item+
-//     item   = pick count? | repeat (count | "reversed")*
+//     item   = pick count? | repeat (count | "reversed" | "tabby" "(" pick pick ")")*
 //     repeat = "[" (name ":")? item+ "]" | "[@" name "]"
 //     pick   = number ("+" number)* note?
 //     count  = "x" number
 import scan { Scanner }
-import ./draft { Item, Manner, Pick, Repeat, Sequence, Times, Treadle }
+import ./draft { Item, Manner, Pick, Repeat, Sequence, Tabby, Times, Treadle }
 
 const digits = ascii_set("0123456789")
 const word_bytes = ascii_set_where(byte => byte.is_letter() or byte.is_digit())
@@ -56,7 +56,7 @@ fn parse_sequence(edit input: Scanner, edit named: Named, level: Int) -> (Sequen
       picks.add(:repeat(repeat))
       depth = max(depth, inner_depth + 1)
     } else {
-      picks.add(parse_pick(edit input))
+      picks.add(parse_counted_pick(edit input))
     }
   }
 
@@ -112,7 +112,7 @@ fn parse_name(edit input: Scanner) -> Text? {
 // Reads what follows a repeat's closing bracket. It stops at the end of the last word, so that a
 // repeat with too many picks is reported on its own line.
 fn parse_manner(edit input: Scanner) -> Manner {
-  var times: Times? = none, is_reversed = false
+  var times: Times? = none, is_reversed = false, tabby: Frozen<Tabby>? = none
   loop {
     var ahead = input
     _ = ahead.skip_to_token()
@@ -123,25 +123,59 @@ fn parse_manner(edit input: Scanner) -> Manner {
     } else if ahead.eat_keyword("reversed", word_bytes) {
       if is_reversed { fail input.error_at(start, "this repeat has reversed twice") }
       is_reversed = true
+    } else if ahead.eat_keyword("tabby", word_bytes) {
+      if tabby is not none { fail input.error_at(start, "this repeat has tabby twice") }
+      tabby = Frozen.of(parse_tabby(edit ahead, start))
     } else {
-      return Manner { times: times else 1, is_reversed }
+      return Manner { times: times else 1, is_reversed, tabby }
     }
 
     input = ahead
   }
 }
 
-fn parse_pick(edit input: Scanner) -> Item {
-  start = input.offset()
-  if input.eat_keyword("reversed", word_bytes) {
-    fail input.error_at(start, "reversed can only follow a repeat's ]")
+// Reads the parentheses of a tabby that begins at `start`.
+fn parse_tabby(edit input: Scanner, start: Size) -> Tabby {
+  claim if succeeds {
+    Set.of(result.first.treadles) != Set.of(result.second.treadles)
   }
 
-  pick = Item.pick(Pick { treadles: parse_treadles(edit input), note: parse_note(edit input) })
+  if not input.eat_token("(") { fail input.error_at(start, "this tabby has no ( after it") }
+
+  var picks = List<Pick>()
+  while input.skip_to_token() is some(next) and next.is_digit() {
+    picks.push(parse_pick(edit input))
+  }
+
+  if not input.eat_token(")") { fail input.error("expected a tabby's pick, or its )") }
+
+  [first, second] =
+    picks else fail input.error_at(start, "a tabby takes two picks, and this has {picks.size}")
+
+  if Set.of(first.treadles) == Set.of(second.treadles) {
+    fail input.error_at(start, "this tabby's two picks press the same treadles")
+  }
+
+  Tabby { first, second }
+}
+
+fn parse_counted_pick(edit input: Scanner) -> Item {
+  start = input.offset()
+  for word in ["reversed", "tabby"] {
+    if input.eat_keyword(word, word_bytes) {
+      fail input.error_at(start, "{word} can only follow a repeat's ]")
+    }
+  }
+
+  pick = Item.pick(parse_pick(edit input))
   times = parse_times(edit input) else return pick
   var body = Sequence.new()
   body.add(pick)
   :repeat(Repeat.new("", Frozen.of(body), Manner { times }))
+}
+
+fn parse_pick(edit input: Scanner) -> Pick {
+  Pick { treadles: parse_treadles(edit input), note: parse_note(edit input) }
 }
 
 fn parse_treadles(edit input: Scanner) -> List<Treadle> {

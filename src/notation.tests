@@ -1,9 +1,12 @@
-// Returns every pick of a draft in order, as in "1+3 2".
+// Returns every pick of a draft in order, as in "1+3 t2 4", where a t marks a tabby pick.
 fn woven(text: Str) -> Text {
   picks = parse(text)
-  List
-    .filled_by(picks.size, index => picks.locate(index).pick.treadles.map(n => "{n}").join("+"))
-    .join(" ")
+  List.filled_by(picks.size, index => spelled(picks.locate(index))).join(" ")
+}
+
+fn spelled(place: draft.Place) -> Text {
+  treadles = place.pick.treadles.map(n => "{n}").join("+")
+  if place.turn is none { treadles } else { "t{treadles}" }
 }
 
 fn mistake(text: Str) -> Text {
@@ -138,6 +141,59 @@ test "a repeat that makes too many picks is reported on its own line" {
     == "2:5 this makes more picks than can be counted"
 }
 
+test "tabby takes turns through rounds and from repeat to repeat, until a bare pick" {
+  expect woven("[3 4 5] x2 tabby(1 2)") == "t1 3 t2 4 t1 5 t2 3 t1 4 t2 5"
+  expect woven(`[3] tabby(1 2) [4 5] tabby(7 "blue" 8 "blue") 6 [3] tabby(1 2)`)
+    == "t1 3 t8 4 t7 5 6 t1 3"
+  expect woven("[[3] tabby(1 2) 4 [5] tabby(1 2)] x2") == "t1 3 4 t1 5 t2 3 4 t1 5"
+  expect woven("[3] tabby(1 2) [4] tabby(2 1)") == "t1 3 t1 4"
+}
+
+test "tabby goes in after all reversing, from the innermost repeat that has it" {
+  expect woven("[a: 3 [4 5] tabby(1 2)] [@a] reversed") == "3 t1 4 t2 5 t1 5 t2 4 3"
+  expect woven("[3 [4 5] reversed tabby(7 8) 6] tabby(1 2) reversed") == "t1 6 t8 4 t7 5 t2 3"
+  expect woven("[a: 3 4] tabby(1 2) [@a]") == "t1 3 t2 4 3 4"
+}
+
+test "a count, reversed and tabby may come in any order" {
+  words = ["x2", "reversed", "tabby ( 1+3 \"a)\" # first\n 1 )"]
+  (a, b, c) = each((0, 1, 2), (0, 2, 1), (1, 0, 2), (1, 2, 0), (2, 0, 1), (2, 1, 0))
+  expect woven("[5 6] {words[a]} {words[b]} {words[c]} 7") == "t1+3 6 t1 5 t1+3 6 t1 5 7"
+}
+
+test "a tabby is refused unless it follows a repeat, once, with two different picks" {
+  expect mistake("[3] tabby()") == "1:5 a tabby takes two picks, and this has 0"
+  expect mistake("[3] tabby(1)") == "1:5 a tabby takes two picks, and this has 1"
+  expect mistake("[3] tabby(1 2 4)") == "1:5 a tabby takes two picks, and this has 3"
+  expect mistake("[3] tabby(1+2 2+1)") == "1:5 this tabby's two picks press the same treadles"
+  expect mistake(`[3] tabby(1 "a" 1 "b")`) == "1:5 this tabby's two picks press the same treadles"
+  expect mistake("[3] tabby 1 2") == "1:5 this tabby has no ( after it"
+  expect mistake("[3] tabby(1 2") == "1:14 expected a tabby's pick, or its )"
+  expect mistake("[3] tabby(1 x2)") == "1:13 expected a tabby's pick, or its )"
+  expect mistake("[3] tabby([1 2])") == "1:11 expected a tabby's pick, or its )"
+  expect mistake("[3] tabby(1 2) x2 tabby(1 2)") == "1:19 this repeat has tabby twice"
+  expect mistake("3 x2 tabby(1 2)") == "1:6 tabby can only follow a repeat's ]"
+  expect mistake("[3 x{Size.largest()}] tabby(1 2)\n4")
+    == "1:34 this makes more picks than can be counted"
+}
+
+test "tabby adds no depth" {
+  expect woven("[".repeat(100) + "7 x2" + "] tabby(1 2)".repeat(100)) == "t1 7 t2 7"
+}
+
+test "a draft of 41 lines makes trillions of picks" {
+  var text = "[n0: 3 4 5]"
+  for line in 1..=40 {
+    text += "\n[n{line}: [@n{line - 1}] [@n{line - 1}] reversed]"
+  }
+
+  picks = parse("{text} tabby(1 2)")
+  expect picks.size == 9_895_604_649_981
+  expect [3_298_534_883_326, picks.size - 1, picks.size].map(
+    pick => spelled(picks.locate(pick - 1))
+  ) == ["t1", "t2", "3"]
+}
+
 type Small = Int where 1 <= it <= 3
 type Stroke = pick(Small, Small) | open | close(Small)
 type Strokes = List<Stroke> where it.size <= 14
@@ -168,7 +224,8 @@ test "a generated draft matches its picks written out by hand" (strokes: Strokes
 }
 
 test "a damaged draft is read or refused" (position: u8, replacement: Char) {
-  text = "[hem: 1+3 \"red\" x2 [4 5] x3] x2 # end\n6"
+  text =
+    each("[hem: 1+3 \"red\" x2 [4 5] x3] x2 # end\n6", `[a: 3] [@a] reversed x2 tabby(1 "a" 2+4)`)
   at = Int(position) % text.size
   _ = mistake("{text[..at]}{replacement}{text[at + 1..]}")
 }
