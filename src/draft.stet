@@ -63,6 +63,12 @@ pub data Progress {
 // repeats are those of the pick after it.
 pub data Place { pick: Pick, turn: Turn? = none, repeats: List<Progress> = [] }
 
+// What's shown beside the treadles, as in "tabby white".
+pub fn Place.note(self) -> Text {
+  if @turn is none { return @pick.note }
+  if @pick.note.is_empty() { "tabby" } else { "tabby {@pick.note}" }
+}
+
 // The number of picks doesn't fit in a Size.
 pub data TooManyPicks {}
 

@@ -1,7 +1,7 @@
 // Pictures of the treadling: numbers that can be read from the loom's bench, and a chart like the
 // one on a paper draft.
 import extra/tui { Frame, Style }
-import ./draft { Pick, Sequence, Treadle }
+import ./draft { Place, Sequence, Treadle }
 
 pub const large_height = 5
 const glyph_width = 8
@@ -53,7 +53,7 @@ pub fn chart(edit frame: Frame, top: Int, picks: Sequence, woven: Size) {
   for index in first..min(first + room, picks.size) {
     pointer = if index == woven { ">" } else { " " }
     number = "{index + 1}".pad_start(number_width)
-    line = "{pointer} {number} {chart_row(picks.locate(index).pick, treadles, note_width)}"
+    line = "{pointer} {number} {chart_row(picks.locate(index), treadles, note_width)}"
     frame.put(0, top + 1 + index - first, line, Style {
       dim: index < woven,
       reverse: index == woven,
@@ -61,7 +61,8 @@ pub fn chart(edit frame: Frame, top: Int, picks: Sequence, woven: Size) {
   }
 }
 
-fn chart_row(pick: Pick, treadles: [Treadle], note_width: Size) -> Text {
-  marks = treadles.map(treadle => if pick.treadles.has(treadle) { "  ■" } else { "  ·" }).join("")
-  "{marks}  {tui.truncate(pick.note, note_width)}"
+fn chart_row(place: Place, treadles: [Treadle], note_width: Size) -> Text {
+  marks =
+    treadles.map(treadle => if place.pick.treadles.has(treadle) { "  ■" } else { "  ·" }).join("")
+  "{marks}  {tui.truncate(place.note(), note_width)}"
 }

@@ -201,6 +201,41 @@ test "it refuses what it can't use, and writes nothing" with scenarios {
   })
 }
 
+test "a tabby pick can be the answer, takes one step, and is resumed after a kill" with scenarios {
+  with_loom(() => {
+    write_file("scarf.draft", "[3 4 5] x2 tabby(1 2)")
+    loom = start_showing("Nothing is saved")
+    for (keys, pick, treadles) in [("7\r", 7, "2  tabby"), (" ", 8, "3"), ("\x7f", 7, "2  tabby")] {
+      press(loom, keys, "Pick {pick} of 12")
+      expect screen(loom).lines().any(line => line.trim() == "Press {treadles}")
+      expect screen(loom).contains("repeat: round 2 of 2, pick 1 of 3")
+    }
+
+    loom.signal(:kill)
+    expect loom.wait_for_exit(1s) is not none
+    resumed = screen(start_showing("Pick 7 of 12"))
+    expect resumed.contains("Press 2  tabby") and resumed.contains("Check the cloth")
+  })
+}
+
+test "a mistake in a reuse, a reversal or a tabby makes no bookmark" with scenarios {
+  with_loom(() => {
+    for (text, column, message) in [
+      ("[a: 1 [@a]]", 7, `no repeat named "a" has closed before this`),
+      ("[a: 1] [@A]", 8, `no repeat named "A" has closed before this`),
+      ("[3] tabby(1)", 5, "a tabby takes two picks, and this has 1"),
+      ("[3] tabby(1 2 4)", 5, "a tabby takes two picks, and this has 3"),
+      ("[3] tabby(1+2 2+1)", 5, "this tabby's two picks press the same treadles"),
+      ("[3 4] reversed x2 reversed", 19, "this repeat has reversed twice"),
+      ("3 x2 tabby(1 2)", 6, "tabby can only follow a repeat's ]"),
+    ] {
+      write_file("scarf.draft", text)
+      expect_refusal(arguments, "scarf.draft, line 1, column {column}: {message}")
+      expect read_file("scarf.bookmark") is none
+    }
+  })
+}
+
 fn damage(offset: Size) {
   var bytes = read_file_bytes("scarf.bookmark") else panic("there's no bookmark")
   bytes[offset] ^= 1

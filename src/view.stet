@@ -2,7 +2,7 @@
 import extra/term_ui as ui
 import extra/tui { Frame, Key, Style }
 import ./drawing
-import ./draft { Pick, Progress, Sequence }
+import ./draft { Place, Progress, Sequence }
 import ./opening { Doubt, Position, Question }
 import ./session { Command, State }
 
@@ -78,7 +78,7 @@ fn draw_question(title: Str, picks: Sequence, question: Question, typed: Str) {
   // The preview lets the weaver match a number to the cloth before it's saved.
   if woven_before(typed, picks) is some(woven) {
     place = picks.locate(woven)
-    draw_pick("That pick is", place.pick, Style {})
+    draw_pick("That pick is", place, Style {})
     for repeat in place.repeats { ui.label(describe_progress(repeat)) }
   } else if not typed.is_empty() {
     ui.text("The draft has no such pick.", style: alarm)
@@ -135,7 +135,7 @@ fn draw_weaving(title: Str, picks: Sequence, position: Position) {
   if is_finished {
     ui.text("The whole draft is woven: {picks.size.with_noun("pick", "picks")}.", style: strong)
   } else {
-    draw_pick("Press", picks.locate(position.woven).pick, strong)
+    draw_pick("Press", picks.locate(position.woven), strong)
   }
 
   ui.canvas((edit frame) => draw_details(edit frame, picks, position.woven))
@@ -163,16 +163,18 @@ fn draw_details(edit frame: Frame, picks: Sequence, woven: Size) {
 }
 
 // Treadles that need several lines are broken after a plus, since half of 16 would read as 1.
-fn draw_pick(lead: Str, pick: Pick, style: Style) {
+fn draw_pick(lead: Str, place: Place, style: Style) {
+  treadles = place.pick.treadles
+  note = place.note()
   ui.with_size(height: :fit, (columns, _) => {
     var lines = "", line = "{lead} "
-    for index, treadle in pick.treadles {
-      piece = if index + 1 < pick.treadles.size { "{treadle}+" } else { "{treadle}" }
+    for index, treadle in treadles {
+      piece = if index + 1 < treadles.size { "{treadle}+" } else { "{treadle}" }
       if line.size + piece.size > columns { lines += replace(edit line, "") + "\n" }
       line += piece
     }
 
-    if not pick.note.is_empty() { line += "  {pick.note}" }
+    if not note.is_empty() { line += "  {note}" }
     ui.text(lines + line, style: style)
   })
 }

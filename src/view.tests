@@ -140,6 +140,41 @@ test "the repeat lines count in weaving order, and mark the repeat that's revers
   ]
 }
 
+const overshot = `[3] tabby(1 2) [4 5] tabby(7 "blue" 8 "blue") 6 [3] tabby(1 2)`
+
+test "the whole screen at a tabby pick" {
+  expect screen(overshot, :weaving(Position { woven: 2 }), (52, 23)) == [
+    " Pick 3 of 9                            scarf.draft",
+    " ███████████░░░░░░░░░░░░░░░░░░░░░░░░░░░░░░░░░░░░░░░",
+    "",
+    " Press 8  tabby blue",
+    "",
+    " ██████",
+    " ██  ██",
+    " ██████",
+    " ██  ██",
+    " ██████",
+    "",
+    " repeat: pick 1 of 2",
+    "",
+    "       1  2  3  4  5  6  7  8",
+    "   1   ■  ·  ·  ·  ·  ·  ·  ·  tabby",
+    "   2   ·  ·  ■  ·  ·  ·  ·  ·",
+    " > 3   ·  ·  ·  ·  ·  ·  ·  ■  tabby blue",
+    "   4   ·  ·  ·  ■  ·  ·  ·  ·",
+    "   5   ·  ·  ·  ·  ·  ·  ■  ·  tabby blue",
+    "   6   ·  ·  ·  ·  ■  ·  ·  ·",
+    "   7   ·  ·  ·  ·  ·  ■  ·  ·",
+    "",
+    " Space: next pick   Backspace: unweave   q: quit",
+  ]
+}
+
+test "an answer that's a tabby pick is shown as one" {
+  (keys, preview) = each(("1", "1  tabby"), ("5", "7  tabby blue"), ("6", "5"))
+  expect screen(overshot, :asking(:no_bookmark), (80, 24), keys)[6] == " That pick is {preview}"
+}
+
 test "the end of the draft shows no treadles to press" {
   shown = words(:weaving(Position { woven: 14 }))
   expect shown.starts_with("Finished") and shown.contains("The whole draft is woven: 14 picks.")
