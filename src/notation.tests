@@ -223,6 +223,141 @@ test "a generated draft matches its picks written out by hand" (strokes: Strokes
   expect woven(text + "]".repeat(starts.size)) == picks.join(" ")
 }
 
+// A slow model of the ticket's words. It copies each reuse, and walks the draft in weaving order.
+type Label = unnamed | a | b
+data Ending { times: Small, is_reversed: Bool, tabby: Small? }
+type Node = leaf(Pick) | group(name: Text, body: List<Node>, Ending)
+data Row { pick: Pick, tabby: Small?, repeats: List<draft.Progress> = [] }
+
+fn walk(nodes: [Node], is_backward: Bool, tabby: Small?) -> List<Row> {
+  var rows = List<Row>()
+  for index in 0..nodes.size {
+    match nodes[if is_backward { nodes.size - 1 - index } else { index }] {
+      :leaf(pick) => rows.push(Row { pick, tabby })
+      :group(name, body, ending) => {
+        inner = walk(body, is_backward != ending.is_reversed, ending.tabby else tabby)
+        for round in 1..=ending.times {
+          for before, row in inner {
+            progress = draft.Progress {
+              name,
+              is_reversed: ending.is_reversed,
+              round,
+              rounds: ending.times,
+              pick: before + 1,
+              picks_per_round: inner.size,
+            }
+
+            rows.push(Row { ..row, repeats: [progress] + row.repeats })
+          }
+        }
+      }
+    }
+  }
+
+  rows
+}
+
+fn places_by_hand(nodes: [Node]) -> List<draft.Place> {
+  var places = List<draft.Place>(), is_first = true
+  for row in walk(nodes, false, none) {
+    if row.tabby is some(kind) {
+      (pick, turn) = if is_first {
+        (Pick { treadles: [kind], note: "white" }, draft.Turn.first)
+      } else {
+        (Pick { treadles: [kind, 99] }, draft.Turn.second)
+      }
+
+      places.push(draft.Place { pick, turn, repeats: row.repeats })
+    }
+
+    is_first = row.tabby is none or not is_first
+    places.push(draft.Place { pick: row.pick, repeats: row.repeats })
+  }
+
+  places
+}
+
+fn Ending.written(self) -> Text {
+  var text = "] x{@times}"
+  if @is_reversed { text += " reversed" }
+  if @tabby is some(kind) { text += " tabby({kind} \"white\" {kind}+99)" }
+  text
+}
+
+// Each step opens a repeat or closes one, or adds a reuse or a pick. Every pick has its own
+// treadle.
+type Step = pick | open(Label) | close(Ending) | reuse(Label, Ending)
+type Steps = List<Step> where it.size <= 14
+
+fn drafted(steps: Steps) -> (Text, List<Node>) {
+  var text = "", nodes = List<Node>(), unclosed = List<(Size, Text)>()
+  var named = Map<Text, List<Node>>()
+  last_close = Step.close(Ending { times: 1, is_reversed: false, tabby: none })
+  for index, step in steps + List.filled(steps.size, last_close) + [Step.pick] {
+    pick = Node.leaf(Pick { treadles: [index + 4], note: "weft" })
+    match step {
+      :pick => {
+        text += " {index + 4} \"weft\""
+        nodes.push(pick)
+      }
+      :open(label) => {
+        text += if label is :unnamed { " [" } else { " [{label.name}:" }
+        unclosed.push((nodes.size, if label is :unnamed { "" } else { label.name }))
+      }
+      :close(ending) => if unclosed.pop() is some((start, name)) {
+        if nodes.size == start {
+          text += " {index + 4} \"weft\""
+          nodes.push(pick)
+        }
+
+        text += ending.written()
+        body = nodes.split_off(start)
+        named[name] = body
+        nodes.push(:group(name, body, ending))
+      }
+      :reuse(label, ending) => if named.get(label.name) is some(body) {
+        text += " [@{label.name}{ending.written()}"
+        nodes.push(:group(label.name, body, ending))
+      }
+    }
+  }
+
+  (text, nodes)
+}
+
+fn expect_as_by_hand(steps: Steps) {
+  (text, nodes) = drafted(steps)
+  picks = parse(text)
+  places = places_by_hand(nodes)
+  expect picks.size == places.size
+  for index, place in places { expect picks.locate(index) == place }
+}
+
+test "a generated draft with reuse, reversal and tabby matches the slow model" (steps: Steps) {
+  expect_as_by_hand(steps)
+}
+
+fn any_ending(tabby: Small) -> Ending {
+  Ending { times: each(1, 2), is_reversed: each(false, true), tabby: each(none, tabby) }
+}
+
+// Generated steps seldom reuse a repeat that has others inside it.
+test "so does every mix of endings on a repeat, its reuse and the repeat around them" {
+  expect_as_by_hand([
+    :open(:b),
+    :open(:a),
+    :pick,
+    :open(:unnamed),
+    :pick,
+    :pick,
+    :pick,
+    :close(any_ending(1)),
+    :close(Ending { times: 1, is_reversed: false, tabby: each(none, 3) }),
+    :reuse(:a, any_ending(2)),
+    :close(any_ending(3)),
+  ])
+}
+
 test "a damaged draft is read or refused" (position: u8, replacement: Char) {
   text =
     each("[hem: 1+3 \"red\" x2 [4 5] x3] x2 # end\n6", `[a: 3] [@a] reversed x2 tabby(1 "a" 2+4)`)
