@@ -129,5 +129,34 @@ def test_large_draft():
         loom.expect("Press 1+3")
 
 
+def test_short_draft_of_many_picks():
+    lines = ["[n0: 3 4 5]"] + [f"[n{n + 1}: [@n{n}] [@n{n}] reversed]" for n in range(40)]
+    write_draft("doubled", "\n".join(lines) + " tabby(1 2)")
+    total = 9895604649981
+    with Loom("doubled") as loom:
+        loom.expect(f"from 1 to {total}?")
+        loom.type("3298534883326")
+        loom.expect("That pick is 1  tabby")
+        loom.type("\x7f" * 13 + f"{total - 1}\r")
+        loom.expect("Press 2  tabby")
+        loom.type(" ")
+        loom.expect(f"Pick {total} of {total}")
+        loom.expect("Press 3")
+
+
+def test_large_draft_with_tabby():
+    """A million picks, reversed at every depth. The last turn depends on a bare pick far back."""
+    rose = "[rose: 5 [" + "3 4\n" * 500_000 + "6] tabby(1 2)] reversed"
+    write_draft("overshot", rose + "[" * 98 + "[@rose] x1000000000" + "] reversed" * 98)
+    total = 2_000_003 * 1_000_000_001
+    with Loom("overshot") as loom:
+        loom.expect("Which pick")
+        loom.type(f"{total}\r\x7f")
+        loom.expect(f"Pick {total - 1} of {total}")
+        loom.expect("Press 1  tabby")
+
+
 test_kill_lock_and_damage()
 test_large_draft()
+test_short_draft_of_many_picks()
+test_large_draft_with_tabby()
