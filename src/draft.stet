@@ -219,20 +219,27 @@ fn Sequence.find(self, at: Int, ruler: Ruler) -> Found {
   claim fits_chart(result.printed, @highest_treadle)
   claim every progress in result.repeats { is_in_range(progress) }
 
+  pick_width = ruler.width(1, 1)
   var index = 0, start = 0
   for item in @items {
-    width = ruler.width(item.printed_size(), item.size())
-    if at < start + width {
-      found = match item {
-        :pick(pick) => Found { printed: Printed { pick } }
-        :repeat(repeat) => repeat.find(at - start, ruler)
+    match item {
+      :pick(pick) => {
+        if at < start + pick_width { return Found { printed: Printed { pick }, index, start } }
+
+        index += 1
+        start += pick_width
       }
+      :repeat(repeat) => {
+        width = ruler.width(repeat.printed_size, repeat.size)
+        if at < start + width {
+          found = repeat.find(at - start, ruler)
+          return Found { ..found, index: index + found.index, start: start + found.start }
+        }
 
-      return Found { ..found, index: index + found.index, start: start + found.start }
+        index += repeat.printed_size
+        start += width
+      }
     }
-
-    index += item.printed_size()
-    start += width
   }
 
   never
