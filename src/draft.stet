@@ -89,10 +89,13 @@ spec fn is_in_range(progress: Progress) -> Bool {
 }
 
 spec fn is_found(found: Found, picks: [Printed], at: Int, ruler: Ruler) -> Bool {
-  0 <= found.index < picks.size
-    and found.printed == picks[found.index]
-    and found.start == width_of(picks[..found.index], ruler)
-    and found.start <= at < found.start + width_of([found.printed], ruler)
+  covers(picks, found.index, found.start, at, ruler) and found.printed == picks[found.index]
+}
+
+spec fn covers(picks: [Printed], index: Int, start: Int, at: Int, ruler: Ruler) -> Bool {
+  0 <= index < picks.size
+    and start == width_of(picks[..index], ruler)
+    and start <= at < start + width_of([picks[index]], ruler)
 }
 
 spec fn width_of(picks: [Printed], ruler: Ruler) -> Int {
@@ -198,18 +201,32 @@ pub fn Sequence.locate(self, woven: Size) -> Place {
   claim every progress in result.repeats { is_in_range(progress) }
 
   Found { printed, index, start, repeats } = @find(woven, :woven)
+  proof shots_at(all_printed(@items), index)
   if printed.tabby is some(tabby) and woven == start {
-    // The stretch of tabby goes back to the last bare pick, or to the start of the draft.
-    bare_picks = Ruler.bare.width(index, start)
-    stretch_start = if bare_picks == 0 { 0 } else { @find(bare_picks - 1, :bare).index + 1 }
-    if (index - stretch_start) % 2 == 0 {
-      return Place { pick: tabby.first, turn: :first, repeats }
-    }
-
-    return Place { pick: tabby.second, turn: :second, repeats }
+    turn = @turn_at(index, start)
+    return Place { pick: if turn is :first { tabby.first } else { tabby.second }, turn, repeats }
   }
 
   Place { pick: printed.pick, repeats }
+}
+
+// Whose turn it is after `printed` printed picks, which make `woven` with their tabby.
+fn Sequence.turn_at(self, printed: Size, woven: Size) -> Turn {
+  proved require printed <= all_printed(@items).size
+  proved require woven == width_of(all_printed(@items)[..printed], :woven)
+  claim result == turn_after(all_printed(@items)[..printed])
+
+  // The stretch of tabby goes back to the last bare pick, or to the start of the draft.
+  proof sequence_counts(self)
+  proof counts_split(all_printed(@items), printed)
+  bare_picks = Ruler.bare.width(printed, woven)
+  stretch_start = if bare_picks == 0 { 0 } else { @find(bare_picks - 1, :bare).index + 1 }
+  proof if bare_picks > 0 {
+    last_bare_pick(all_printed(@items), stretch_start - 1, printed)
+  }
+
+  proof turn_in_stretch(all_printed(@items), stretch_start, printed)
+  if (printed - stretch_start) % 2 == 0 { :first } else { :second }
 }
 
 // Finds the printed pick that covers the point `at` on the ruler.
@@ -219,9 +236,16 @@ fn Sequence.find(self, at: Int, ruler: Ruler) -> Found {
   claim fits_chart(result.printed, @highest_treadle)
   claim every progress in result.repeats { is_in_range(progress) }
 
+  proof sequence_counts(self)
   pick_width = ruler.width(1, 1)
   var index = 0, start = 0
-  for item in @items {
+  for position, item in @items {
+    invariant index == all_printed(@items[..position]).size
+    invariant start == width_of(all_printed(@items[..position]), ruler)
+    invariant start <= at
+
+    proof item_counts(item)
+    proof item_in_context(@items, position)
     match item {
       :pick(pick) => {
         if at < start + pick_width { return Found { printed: Printed { pick }, index, start } }
@@ -233,6 +257,15 @@ fn Sequence.find(self, at: Int, ruler: Ruler) -> Found {
         width = ruler.width(repeat.printed_size, repeat.size)
         if at < start + width {
           found = repeat.find(at - start, ruler)
+          proof covers_in_context(
+            all_printed(@items[..position]),
+            printed_of(item),
+            all_printed(@items[position + 1..]),
+            found.index,
+            found.start,
+            at - start,
+            ruler,
+          )
           return Found { ..found, index: index + found.index, start: start + found.start }
         }
 
@@ -263,11 +296,29 @@ fn Repeat.find(self, at: Int, ruler: Ruler) -> Found {
   inner_ruler: Ruler = if @manner.tabby is none { ruler } else { :under_tabby }
   round_width = inner_ruler.width(@body.printed_size, @body.size)
   rounds_done = at / round_width
+  prove ruler.width(@printed_size, @size) == @manner.times * round_width
+  prove 0 <= rounds_done < @manner.times
   var found = if @manner.is_reversed {
     @body.find_backward(at % round_width, inner_ruler)
   } else {
     @body.find(at % round_width, inner_ruler)
   }
+
+  spec body = all_printed(@body.items)
+  spec round = round_of(body, @manner)
+  proof sequence_counts(@body)
+  proof round_counts(body, @manner)
+  proof covers_in_round(body, @manner, found.index, found.start, at % round_width, ruler)
+  proof covers_in_repeated(
+    round,
+    @manner.times,
+    rounds_done,
+    found.index,
+    found.start,
+    at % round_width,
+    ruler,
+  )
+  prove printed_of(:repeat(self)) == repeated(round, @manner.times)
 
   found.repeats.insert(0, Progress {
     name: @name,
@@ -293,6 +344,8 @@ fn Sequence.find_backward(self, at: Int, ruler: Ruler) -> Found {
 
   width = ruler.width(@printed_size, @size)
   found = @find(width - 1 - at, ruler)
+  proof sequence_counts(self)
+  proof covers_backward(all_printed(@items), found.index, found.start, width - 1 - at, ruler)
   end = found.start + ruler.width(1, if found.printed.tabby is none { 1 } else { 2 })
   Found {
     printed: found.printed,

@@ -19,10 +19,13 @@ pub spec fn printed_of(item: Item) -> [Printed] {
   }
 }
 
-// A pick that has tabby from a repeat further in keeps it.
 pub spec fn round_of(body: [Printed], manner: Manner) -> [Printed] {
-  ordered = if manner.is_reversed { body.reversed() } else { body }
-  ordered.map(printed => Printed { pick: printed.pick, tabby: printed.tabby else manner.tabby })
+  given(if manner.is_reversed { body.reversed() } else { body }, manner.tabby)
+}
+
+// Gives picks a tabby. One that has tabby from a repeat further in keeps that.
+pub spec fn given(picks: [Printed], tabby: Frozen<Tabby>?) -> [Printed] {
+  picks.map(printed => Printed { pick: printed.pick, tabby: printed.tabby else tabby })
 }
 
 pub spec fn repeated(picks: [Printed], times: Int) -> [Printed] {

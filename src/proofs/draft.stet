@@ -4,53 +4,229 @@ part of draft
 pub proof fn size_is_right(sequence: Sequence) {
   claim sequence.size == written_out(sequence.items).size
 
-  sizes_add_up(sequence.items)
+  sequence_counts(sequence)
+  with_tabby_size(all_printed(sequence.items))
 }
 
-proof fn sizes_add_up(items: [Item]) {
+// Counting picks.
+
+proof fn sequence_counts(sequence: Sequence) {
+  claim all_printed(sequence.items).size == sequence.printed_size
+  claim tabby_count(all_printed(sequence.items)) == sequence.size - sequence.printed_size
+
+  prove every item in sequence.items { is_counted(item) } by { item_counts(item) }
+
+  counts_of_parts(sequence.items)
+}
+
+spec fn is_counted(item: Item) -> Bool {
+  printed_of(item).size == item.printed_size()
+    and tabby_count(printed_of(item)) == item.size() - item.printed_size()
+}
+
+proof fn counts_of_parts(items: [Item]) {
+  require every item in items { is_counted(item) }
   claim all_printed(items).size == items.sum(item => item.printed_size())
+  claim tabby_count(all_printed(items))
+    == items.sum(item => item.size()) - items.sum(item => item.printed_size())
 
-  prove every item in items { printed_of(item).size == item.printed_size() } by { item_size(item) }
-
-  size_of_parts(items)
+  if items.size > 0 {
+    counts_of_parts(items[..items.size - 1])
+    item_in_context(items, items.size - 1)
+  }
 }
 
-proof fn size_of_parts(items: [Item]) {
-  require every item in items { printed_of(item).size == item.printed_size() }
-  claim all_printed(items).size == items.sum(item => item.printed_size())
-}
-
-proof fn item_size(item: Item) {
-  claim printed_of(item).size == item.printed_size()
+proof fn item_counts(item: Item) {
+  claim is_counted(item)
 
   if item is :repeat(repeat) {
-    prove every inner in repeat.body.items { printed_of(inner).size == inner.printed_size() } by {
-      item_size(inner)
-    }
+    prove every inner in repeat.body.items { is_counted(inner) } by { item_counts(inner) }
 
-    size_of_parts(repeat.body.items)
-    repeated_size(round_of(all_printed(repeat.body.items), repeat.manner), repeat.manner.times)
+    counts_of_parts(repeat.body.items)
+    round_counts(all_printed(repeat.body.items), repeat.manner)
+    repeated_counts(round_of(all_printed(repeat.body.items), repeat.manner), repeat.manner.times)
   }
 }
 
-// An item's picks come straight after those of the items before it.
-proof fn item_in_context(items: [Item], index: Int, offset: Int) {
-  require 0 <= index < items.size, offset >= 0
-  claim if offset < items[index].printed_size() {
-    all_printed(items)[items[..index].sum(item => item.printed_size()) + offset]
-      == printed_of(items[index])[offset]
-  }
+proof fn round_counts(body: [Printed], manner: Manner) {
+  claim round_of(body, manner).size == body.size
+  claim tabby_count(round_of(body, manner))
+    == if manner.tabby is none { tabby_count(body) } else { body.size }
 
-  item_size(items[index])
+  reversed_count(body)
+  given_count(if manner.is_reversed { body.reversed() } else { body }, manner.tabby)
 }
 
-proof fn repeated_size(picks: [Printed], times: Int) {
+proof fn given_count(picks: [Printed], tabby: Frozen<Tabby>?) {
+  claim tabby_count(given(picks, tabby))
+    == if tabby is none { tabby_count(picks) } else { picks.size }
+}
+
+proof fn reversed_count(picks: [Printed]) {
+  claim tabby_count(picks.reversed()) == tabby_count(picks)
+}
+
+proof fn repeated_counts(picks: [Printed], times: Int) {
   require times >= 0
   claim repeated(picks, times).size == times * picks.size
+  claim tabby_count(repeated(picks, times)) == times * tabby_count(picks)
 }
 
-proof fn repeated_wraps(picks: [Printed], times: Int, index: Int) {
-  require times >= 0, 0 <= index < times * picks.size
-  claim repeated(picks, times).size == times * picks.size
-  claim repeated(picks, times)[index] == picks[index % picks.size]
+proof fn counts_split(picks: [Printed], index: Int) {
+  require 0 <= index <= picks.size
+  claim tabby_count(picks) == tabby_count(picks[..index]) + tabby_count(picks[index..])
+}
+
+// Finding a printed pick.
+
+// An item's picks come straight after those of the items before it.
+proof fn item_in_context(items: [Item], position: Int) {
+  require 0 <= position < items.size
+  claim all_printed(items[..position + 1])
+    == all_printed(items[..position]) + printed_of(items[position])
+  claim all_printed(items)
+    == all_printed(items[..position])
+      + printed_of(items[position])
+      + all_printed(items[position + 1..])
+}
+
+proof fn covers_in_context(
+  before: [Printed],
+  picks: [Printed],
+  after: [Printed],
+  index: Int,
+  start: Int,
+  at: Int,
+  ruler: Ruler,
+) {
+  require covers(picks, index, start, at, ruler)
+
+  spec all = before + picks + after
+  spec width = width_of(before, ruler)
+  claim covers(all, before.size + index, width + start, width + at, ruler)
+  claim all[before.size + index] == picks[index]
+
+  prove all[..before.size + index] == before + picks[..index]
+}
+
+proof fn covers_backward(picks: [Printed], index: Int, start: Int, at: Int, ruler: Ruler) {
+  require covers(picks, index, start, at, ruler)
+
+  spec width = width_of(picks, ruler)
+  spec end = start + width_of([picks[index]], ruler)
+  claim covers(picks.reversed(), picks.size - 1 - index, width - end, width - 1 - at, ruler)
+  claim picks.reversed()[picks.size - 1 - index] == picks[index]
+
+  prove picks.reversed()[..picks.size - 1 - index] == picks[index + 1..].reversed()
+  reversed_count(picks[index + 1..])
+  counts_split(picks, index + 1)
+}
+
+proof fn covers_in_round(
+  body: [Printed],
+  manner: Manner,
+  index: Int,
+  start: Int,
+  at: Int,
+  ruler: Ruler,
+) {
+  spec ordered = if manner.is_reversed { body.reversed() } else { body }
+
+  require manner.tabby is none or ruler is not :bare
+  require covers(ordered, index, start, at, if manner.tabby is none { ruler } else { :under_tabby })
+
+  claim covers(round_of(body, manner), index, start, at, ruler)
+  claim round_of(body, manner)[index].pick == ordered[index].pick
+  claim round_of(body, manner)[index].tabby == (ordered[index].tabby else manner.tabby)
+
+  prove given(ordered, manner.tabby)[..index] == given(ordered[..index], manner.tabby)
+  given_count(ordered[..index], manner.tabby)
+}
+
+proof fn covers_in_repeated(
+  picks: [Printed],
+  times: Int,
+  done: Int,
+  index: Int,
+  start: Int,
+  at: Int,
+  ruler: Ruler,
+) {
+  require 0 <= done < times, covers(picks, index, start, at, ruler)
+
+  spec width = done * width_of(picks, ruler)
+  claim covers(repeated(picks, times), done * picks.size + index, width + start, width + at, ruler)
+  claim repeated(picks, times)[done * picks.size + index] == picks[index]
+
+  repeated_split(picks, done, times - done)
+  repeated_counts(picks, done)
+  prove width_of(repeated(picks, done), ruler) == width
+  prove repeated(picks, times) == repeated(picks, done) + picks + repeated(picks, times - done - 1)
+  covers_in_context(
+    repeated(picks, done),
+    picks,
+    repeated(picks, times - done - 1),
+    index,
+    start,
+    at,
+    ruler,
+  )
+}
+
+proof fn repeated_split(picks: [Printed], first: Int, rest: Int) {
+  require first >= 0, rest >= 0
+  claim repeated(picks, first + rest) == repeated(picks, first) + repeated(picks, rest)
+}
+
+// Putting the tabby in.
+
+proof fn with_tabby_size(picks: [Printed]) {
+  claim with_tabby(picks).size == width_of(picks, :woven)
+}
+
+// Where a printed pick and its tabby pick are among the woven ones.
+proof fn shots_at(picks: [Printed], index: Int) {
+  require 0 <= index < picks.size
+
+  spec start = width_of(picks[..index], :woven)
+  spec last = start + width_of([picks[index]], :woven) - 1
+  spec shots = with_tabby(picks)
+  claim last < shots.size
+  claim shots[last].pick == picks[index].pick and shots[last].turn is none
+  claim if picks[index].tabby is some(tabby) {
+    shots[start].turn == turn_after(picks[..index])
+      and shots[start].pick
+        == if turn_after(picks[..index]) is :first { tabby.first } else { tabby.second }
+  }
+
+  with_tabby_size(picks[..index])
+  if index < picks.size - 1 {
+    prove picks[..picks.size - 1][..index] == picks[..index]
+    shots_at(picks[..picks.size - 1], index)
+  }
+}
+
+// The bare pick that has all the others before it is the last.
+proof fn last_bare_pick(picks: [Printed], bare: Int, end: Int) {
+  require 0 <= bare < picks.size, 0 <= end <= picks.size, picks[bare].tabby is none
+  require width_of(picks[..bare], :bare) + 1 == width_of(picks[..end], :bare)
+  claim bare < end
+  claim width_of(picks[..bare + 1], :bare) == width_of(picks[..end], :bare)
+
+  if end <= bare { counts_split(picks[..bare], end) }
+}
+
+proof fn turn_in_stretch(picks: [Printed], start: Int, end: Int) {
+  require 0 <= start <= end <= picks.size
+  require start == 0 or picks[start - 1].tabby is none
+  require width_of(picks[..start], :bare) == width_of(picks[..end], :bare)
+  claim (turn_after(picks[..end]) is :first) == ((end - start) % 2 == 0)
+  decreases end
+
+  if end > start {
+    counts_split(picks[..end - 1], start)
+    prove picks[..end][..end - 1] == picks[..end - 1]
+    prove picks[end - 1].tabby is not none
+    turn_in_stretch(picks, start, end - 1)
+  }
 }
