@@ -8,6 +8,32 @@ pub proof fn size_is_right(sequence: Sequence) {
   with_tabby_size(all_printed(sequence.items))
 }
 
+// A tabby pick is followed by a printed pick, and the pick after that never has the same turn.
+pub proof fn turns_alternate(sequence: Sequence, woven: Size) {
+  require woven < sequence.size
+  claim if sequence.locate(woven).turn is some(turn) {
+    woven + 1 < sequence.size
+      and sequence.locate(woven + 1).turn is none
+      and if woven + 2 < sequence.size { sequence.locate(woven + 2).turn != turn }
+  }
+
+  size_is_right(sequence)
+  shots_alternate(all_printed(sequence.items), woven)
+}
+
+// A draft with no tabby is woven just as it's printed.
+pub proof fn no_tabby_adds_nothing(sequence: Sequence, woven: Size) {
+  require woven < sequence.size
+  require every printed in all_printed(sequence.items) { printed.tabby is none }
+  claim sequence.size == all_printed(sequence.items).size
+  claim sequence.locate(woven).pick == all_printed(sequence.items)[woven].pick
+  claim sequence.locate(woven).turn is none
+
+  sequence_counts(sequence)
+  counts_split(all_printed(sequence.items), woven)
+  shots_at(all_printed(sequence.items), woven)
+}
+
 // Counting picks.
 
 proof fn sequence_counts(sequence: Sequence) {
@@ -204,6 +230,20 @@ proof fn shots_at(picks: [Printed], index: Int) {
     prove picks[..picks.size - 1][..index] == picks[..index]
     shots_at(picks[..picks.size - 1], index)
   }
+}
+
+proof fn shots_alternate(picks: [Printed], at: Int) {
+  spec shots = with_tabby(picks)
+
+  require at >= 0
+
+  claim if at < shots.size and shots[at].turn is some(turn) {
+    at + 1 < shots.size
+      and shots[at + 1].turn is none
+      and if at + 2 < shots.size { shots[at + 2].turn != turn } else { turn_after(picks) != turn }
+  }
+
+  if picks.size > 0 { shots_alternate(picks[..picks.size - 1], at) }
 }
 
 // The bare pick that has all the others before it is the last.
