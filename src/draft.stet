@@ -216,14 +216,11 @@ fn Sequence.turn_at(self, printed: Size, woven: Size) -> Turn {
   proved require woven == width_of(all_printed(@items)[..printed], :woven)
   claim result == turn_after(all_printed(@items)[..printed])
 
-  // The stretch of tabby goes back to the last bare pick, or to the start of the draft.
   proof sequence_counts(self)
-  proof counts_split(all_printed(@items), printed)
+
+  // The stretch of tabby goes back to the last bare pick, or to the start of the draft.
   bare_picks = Ruler.bare.width(printed, woven)
   stretch_start = if bare_picks == 0 { 0 } else { @find(bare_picks - 1, :bare).index + 1 }
-  proof if bare_picks > 0 {
-    last_bare_pick(all_printed(@items), stretch_start - 1, printed)
-  }
 
   proof turn_in_stretch(all_printed(@items), stretch_start, printed)
   if (printed - stretch_start) % 2 == 0 { :first } else { :second }
@@ -297,7 +294,6 @@ fn Repeat.find(self, at: Int, ruler: Ruler) -> Found {
   round_width = inner_ruler.width(@body.printed_size, @body.size)
   rounds_done = at / round_width
   prove ruler.width(@printed_size, @size) == @manner.times * round_width
-  prove 0 <= rounds_done < @manner.times
   var found = if @manner.is_reversed {
     @body.find_backward(at % round_width, inner_ruler)
   } else {
@@ -318,7 +314,6 @@ fn Repeat.find(self, at: Int, ruler: Ruler) -> Found {
     at % round_width,
     ruler,
   )
-  prove printed_of(:repeat(self)) == repeated(round, @manner.times)
 
   found.repeats.insert(0, Progress {
     name: @name,

@@ -56,10 +56,7 @@ proof fn counts_of_parts(items: [Item]) {
   claim tabby_count(all_printed(items))
     == items.sum(item => item.size()) - items.sum(item => item.printed_size())
 
-  if items.size > 0 {
-    counts_of_parts(items[..items.size - 1])
-    item_in_context(items, items.size - 1)
-  }
+  if items.size > 0 { counts_of_parts(items[..items.size - 1]) }
 }
 
 proof fn item_counts(item: Item) {
@@ -79,17 +76,12 @@ proof fn round_counts(body: [Printed], manner: Manner) {
   claim tabby_count(round_of(body, manner))
     == if manner.tabby is none { tabby_count(body) } else { body.size }
 
-  reversed_count(body)
   given_count(if manner.is_reversed { body.reversed() } else { body }, manner.tabby)
 }
 
 proof fn given_count(picks: [Printed], tabby: Frozen<Tabby>?) {
   claim tabby_count(given(picks, tabby))
     == if tabby is none { tabby_count(picks) } else { picks.size }
-}
-
-proof fn reversed_count(picks: [Printed]) {
-  claim tabby_count(picks.reversed()) == tabby_count(picks)
 }
 
 proof fn repeated_counts(picks: [Printed], times: Int) {
@@ -131,8 +123,6 @@ proof fn covers_in_context(
   spec width = width_of(before, ruler)
   claim covers(all, before.size + index, width + start, width + at, ruler)
   claim all[before.size + index] == picks[index]
-
-  prove all[..before.size + index] == before + picks[..index]
 }
 
 proof fn covers_backward(picks: [Printed], index: Int, start: Int, at: Int, ruler: Ruler) {
@@ -144,8 +134,6 @@ proof fn covers_backward(picks: [Printed], index: Int, start: Int, at: Int, rule
   claim picks.reversed()[picks.size - 1 - index] == picks[index]
 
   prove picks.reversed()[..picks.size - 1 - index] == picks[index + 1..].reversed()
-  reversed_count(picks[index + 1..])
-  counts_split(picks, index + 1)
 }
 
 proof fn covers_in_round(
@@ -164,9 +152,6 @@ proof fn covers_in_round(
   claim covers(round_of(body, manner), index, start, at, ruler)
   claim round_of(body, manner)[index].pick == ordered[index].pick
   claim round_of(body, manner)[index].tabby == (ordered[index].tabby else manner.tabby)
-
-  prove given(ordered, manner.tabby)[..index] == given(ordered[..index], manner.tabby)
-  given_count(ordered[..index], manner.tabby)
 }
 
 proof fn covers_in_repeated(
@@ -186,8 +171,6 @@ proof fn covers_in_repeated(
 
   repeated_split(picks, done, times - done)
   repeated_counts(picks, done)
-  prove width_of(repeated(picks, done), ruler) == width
-  prove repeated(picks, times) == repeated(picks, done) + picks + repeated(picks, times - done - 1)
   covers_in_context(
     repeated(picks, done),
     picks,
@@ -226,10 +209,7 @@ proof fn shots_at(picks: [Printed], index: Int) {
   }
 
   with_tabby_size(picks[..index])
-  if index < picks.size - 1 {
-    prove picks[..picks.size - 1][..index] == picks[..index]
-    shots_at(picks[..picks.size - 1], index)
-  }
+  if index < picks.size - 1 { shots_at(picks[..picks.size - 1], index) }
 }
 
 proof fn shots_alternate(picks: [Printed], at: Int) {
@@ -246,16 +226,7 @@ proof fn shots_alternate(picks: [Printed], at: Int) {
   if picks.size > 0 { shots_alternate(picks[..picks.size - 1], at) }
 }
 
-// The bare pick that has all the others before it is the last.
-proof fn last_bare_pick(picks: [Printed], bare: Int, end: Int) {
-  require 0 <= bare < picks.size, 0 <= end <= picks.size, picks[bare].tabby is none
-  require width_of(picks[..bare], :bare) + 1 == width_of(picks[..end], :bare)
-  claim bare < end
-  claim width_of(picks[..bare + 1], :bare) == width_of(picks[..end], :bare)
-
-  if end <= bare { counts_split(picks[..bare], end) }
-}
-
+// Along a stretch that has no bare pick, the turn depends only on the stretch's length.
 proof fn turn_in_stretch(picks: [Printed], start: Int, end: Int) {
   require 0 <= start <= end <= picks.size
   require start == 0 or picks[start - 1].tabby is none
@@ -263,10 +234,5 @@ proof fn turn_in_stretch(picks: [Printed], start: Int, end: Int) {
   claim (turn_after(picks[..end]) is :first) == ((end - start) % 2 == 0)
   decreases end
 
-  if end > start {
-    counts_split(picks[..end - 1], start)
-    prove picks[..end][..end - 1] == picks[..end - 1]
-    prove picks[end - 1].tabby is not none
-    turn_in_stretch(picks, start, end - 1)
-  }
+  if end > start { turn_in_stretch(picks, start, end - 1) }
 }
