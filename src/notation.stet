@@ -10,6 +10,7 @@ import ./draft { Item, Manner, Pick, Repeat, Sequence, Tabby, Times, Treadle }
 
 const digits = ascii_set("0123456789")
 const word_bytes = ascii_set_where(byte => byte.is_letter() or byte.is_digit())
+const brackets = ascii_set("[]")
 const name_endings = ascii_set(":[]\"#\n")
 const note_endings = ascii_set("\"\n")
 
@@ -86,7 +87,7 @@ fn parse_repeat(edit input: Scanner, edit named: Named, level: Int) -> (Repeat, 
 
 // Reads what follows the @ of a reuse that begins at `start`.
 fn parse_reuse(edit input: Scanner, named: Named, start: Size) -> (Text, Body) {
-  name = input.eat_until(']').trim()
+  name = input.eat_until_one_of(brackets).trim()
   close_repeat(edit input, start)
   body = named.get(name)
     else fail input.error_at(start, "no repeat named \"{name}\" has closed before this")

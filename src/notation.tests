@@ -94,6 +94,7 @@ test "a reuse is refused unless a repeat of just that name has closed" {
   expect mistake("[a: 1] [@a 2]") == `1:8 no repeat named "a 2" has closed before this`
   expect mistake("[1] [: 2] [@]") == `1:11 no repeat named "" has closed before this`
   expect mistake("[a: 1] [@a") == "1:8 this [ has no ] after it"
+  expect mistake("[a: 1] [@a\n2 [3]") == "1:8 this [ has no ] after it"
   expect mistake("[a: 1] [: @a]") == "1:11 expected a treadle's number"
 }
 
