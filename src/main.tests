@@ -1,4 +1,5 @@
 // These tests run the real main on a simulated machine, and read its terminal.
+import codec
 import extra/tui
 import server/scenarios {
   CommandResult, HostProcess, becomes_true, read_file, read_file_bytes, run_command, start_command,
@@ -180,6 +181,26 @@ test "the fingerprint is the CRC-64 of the draft's bytes" with scenarios {
     press(start_showing("Nothing is saved"), "1\r", "Pick 1 of 1")
     saved = read_file_bytes("scarf.bookmark") else panic("there's no bookmark")
     expect saved.le64(16) == 0x995d_c9bb_df19_39fa
+  })
+}
+
+// The program wrote these two slots before it had reuse, reversal or tabby.
+test "an older bookmark resumes, in a draft that has the new words as names" with scenarios {
+  with_loom(() => {
+    var saved = List<u8>()
+    for record in [
+      "4c4f4f4d00000000020000000000000073b2621a4f6e35d40600000000000000ec402370",
+      "4c4f4f4d01000000030000000000000073b2621a4f6e35d40600000000000000d6d8b3f0",
+    ] {
+      saved.extend(codec.from_hex(record) else panic("that isn't hex"))
+      saved.grow_to(saved.size.round_up(4096), 0)
+    }
+
+    write_file("scarf.bookmark", saved)
+    write_file("scarf.draft", `[@a: 1 2] x2 [tabby: 3] [reversed: 4 "tabby" x2]`)
+    resumed = screen(start_showing("Pick 7 of 7"))
+    expect resumed.contains("Press 4  tabby") and resumed.contains("reversed: pick 2 of 2")
+    expect not resumed.contains("Check the cloth")
   })
 }
 
