@@ -32,7 +32,24 @@ If a save was damaged or the last run was cut short, it resumes from the newest 
 | `1+3 x4` | A pick woven four times |
 | `[1 2 3] x4` | A repeat, woven four times in all. Repeats nest, up to 100 deep |
 | `[rose: 1 2 3] x4` | A repeat with a name to show. With no `x`, it's woven once |
+| `[@rose]` | What's inside the latest repeat named rose to have closed. What followed its `]` doesn't come along |
+| `[1 2 3] reversed` | A repeat woven from its last pick to its first, inner repeats included |
+| `[3 4 5] tabby(1 2)` | A tabby pick before each pick, on 1 and 2 in turn. They may have notes |
 | `# …` | A comment, to the end of the line |
+
+A repeat's count, `reversed` and `tabby(…)` may come in any order, once each. Here's an overshot runner, with its tabby on treadles 1 and 2:
+
+    [hem: 1 2] x4
+
+    [
+      [border: 3 "blue" x2 4 "blue" x2 5 "blue" x3]
+      [rose: 6 "red" x3 5 "red" x3 6 "red" x3] x5
+      [@border] reversed
+    ] tabby(1 "white" 2 "white")
+
+    [@hem] x4
+
+It has 134 picks, and pick 9 reads `Press 1  tabby white`. Tabby picks take turns through rounds and from one repeat with tabby into the next, and start again at the first after a pick that has none. They go in after all reversing, and where tabbies nest, the innermost counts. A tabby pick has a number and takes a step like any other, but the repeat lines leave it out, so that they match the printed draft.
 
 ## The bookmark
 It's a file of two slots, each in its own block of 4,096 bytes, with a counter and a CRC-32. src/slots.stet gives the layout. The program holds an `flock` on it while it runs.
@@ -40,7 +57,11 @@ It's a file of two slots, each in its own block of 4,096 bytes, with a counter a
 ## What's proved
 The numbers are those of the rules in NOTES.md. No proof says that a file call succeeds, so it's the tests that show that a good draft and bookmark are accepted.
 
-**The right treadles (1).** The pick that's looked up for a place is the one you'd reach by writing every repeat out, and the total is the length of that list. Picks and repeats are kept in the order they're added. No pick uses a treadle above the draft's highest, which sets the chart's width. As a repeat's round and pick numbers are worked out, they add up to how far you are through it. Listing every repeat around a pick, reading the draft's text and drawing the screen are only tested.
+**The right treadles (1).** The pick that's looked up for a place is the one you'd reach by writing every repeat out, reversing those that are marked, and then putting the tabby in. So is its turn, if it's a tabby pick, and the total is the length of that list. src/written_out.stet says what that means. Picks and repeats are kept in the order they're added. No pick uses a treadle above the draft's highest, which sets the chart's width. As a repeat's round and pick numbers are worked out, they add up to how many of its picks come before, tabby aside. Counting those from the other end inside a reversed repeat, listing every repeat around a pick, reading the draft's text (which includes finding what a reuse names) and drawing the screen are only tested.
+
+**Tabby takes turns (7).** A tabby pick is always followed by a pick that isn't one, and the pick after that never has the same turn. A tabby is accepted only if its two picks press different treadles, which is checked as each one is read.
+
+**Older drafts (8).** A draft with no tabby gains no picks. That an older draft's text reads as it did, and its bookmark resumes, is only tested.
 
 **One pick at most, and a warning (2, 3).**
 - A slot reads back as it was written, and counts as sound only if its checksum matches. The slots share no block.
@@ -57,7 +78,7 @@ The numbers are those of the rules in NOTES.md. No proof says that a file call s
 
 ## What's only tested
 - That the checksum notices a torn slot, and the fingerprint a changed draft, even one of the same length. Random damage would get past the checksum about once in four billion times.
-- The notation and the screen. Generated drafts are followed from their text to the treadles, the large digits, the repeats and the chart. Each digit is compared with a picture, and each warning and question with its words. At every width from 10 columns to 99, a number is shown whole or is marked as cut.
+- The notation and the screen. Generated drafts are followed from their text to the treadles, the large digits, the repeats and the chart. Drafts with reuse, reversal and tabby are generated too, and compared with a slow model from their text to each pick, turn and repeat. How those look on the screen is tested by examples. Each digit is compared with a picture, and each warning and question with its words. At every width from 10 columns to 99, a number is shown whole or is marked as cut.
 - Every key, and that the screen is painted only after the save.
 - That flushes which keep failing, run after run, leave the disk within a pick of the last place shown.
 - A power cut while an answer is saved, blanking a slot after a failed flush, and stopping when the bookmark is removed or replaced.

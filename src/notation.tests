@@ -178,6 +178,22 @@ test "a tabby is refused unless it follows a repeat, once, with two different pi
     == "1:34 this makes more picks than can be counted"
 }
 
+test "the overshot example in README.md" {
+  picks = parse("""
+    [hem: 1 2] x4
+
+    [
+      [border: 3 "blue" x2 4 "blue" x2 5 "blue" x3]
+      [rose: 6 "red" x3 5 "red" x3 6 "red" x3] x5
+      [@border] reversed
+    ] tabby(1 "white" 2 "white")
+
+    [@hem] x4
+    """)
+  expect picks.size == 134
+  expect spelled(picks.locate(8)) == "t1" and picks.locate(8).note() == "tabby white"
+}
+
 test "tabby adds no depth" {
   expect woven("[".repeat(100) + "7 x2" + "] tabby(1 2)".repeat(100)) == "t1 7 t2 7"
 }
