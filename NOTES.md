@@ -12,17 +12,22 @@ None.
 6. A second copy of the program can't move my bookmark.
 7. Along an unbroken stretch of tabby, the same turn never comes twice running.
 8. Every draft that was accepted before reuse, reversal and tabby keeps its picks, and its bookmark resumes as before.
+9. When I go to a pick, I land on the one whose number I typed, with the same treadles, repeat lines and chart as if I had stepped there.
+10. Once `g` has opened its question, my place doesn't move until I press Enter on a pick that's in the draft.
 
 ## Other rules
 - Each step is one write, to the older slot. A run also saves in both slots as it starts, and once more at a quit.
+- Going to a pick saves it in both slots before it's shown, so that losing one can't undo the jump. If the run is cut short before then, the next one resumes at the pick that was left or the one that was asked for, with a warning.
 - Any run that was cut short brings a warning, even if both slots are sound, since a power cut can drop a write whole.
 - Any change to the draft's bytes, even in a comment, makes it a changed draft.
 - A missing bookmark brings the question, since it may be a lost one or a mistyped name.
-- A warning stays on the screen through steps, so the weaver can move to match the cloth. If they quit without clearing it, the next run warns again.
+- A warning stays on the screen through steps, `g`'s question and a jump, so the weaver can move to match the cloth. The Enter that answers that question doesn't clear it. If they quit without clearing it, the next run warns again.
 - Closing the terminal, or any signal that ends the program, counts as a run that was cut short. A step's save gets five seconds to finish first after a hangup, an interrupt or a request to terminate.
 - The question has no default answer, and the stepping keys can't answer it.
+- `g` asks the same question while weaving or at "Finished", under "You're at pick 3." or "You're at the end of the draft.", with nothing typed. It takes digits, Backspace, Enter, Esc, q and Ctrl-C, and ignores other keys. Esc goes back to the pick that the weaver was on, and a quit there is an ordinary quit at that pick.
+- `g` and Esc do nothing in the question that starts a run, and digits and Esc do nothing while weaving.
 - The question about a changed draft names the pick that came next in the old one. If the new draft has no such pick, it says how many were woven.
-- If a save fails, or the bookmark is removed or replaced during a run, the step isn't shown. The program stops, and names the last place that it showed, if there was one.
+- If a save fails, or the bookmark is removed or replaced during a run, the step isn't shown. The program stops, and names the last place that it showed, if there was one. If just the second save of a jump fails, it names the new place too, since the next run resumes there.
 - A slot that the disk can't read counts as damaged.
 - Ctrl-H counts as Backspace, since some terminals send it for that key.
 - A key that's held down repeats, and each repeat is a step. So is a stepping key that's pressed while the program starts, before its screen appears.
