@@ -88,10 +88,8 @@ fn perform(edit current: Session, command: Command) {
   // A signal mustn't cancel a save halfway.
   tasks.uncanceled(forever, () => current.perform(command)) catch cause {
     var message = "can't save the bookmark: {cause}."
-    if current.state is :weaving(position) {
-      is_finished = position.woven == current.picks.size
-      place = if is_finished { "the end of the draft" } else { "pick {position.woven + 1}" }
-      message += " The last place saved was {place}."
+    if current.state.position() is some(position) {
+      message += " The last place saved was {view.describe_place(current.picks, position.woven)}."
     }
 
     fail Failure { message }

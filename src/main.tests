@@ -257,6 +257,49 @@ test "a mistake in a reuse, a reversal or a tabby makes no bookmark" with scenar
   })
 }
 
+const runner = "[hem: 1 2] x2 [rose: 3 4 5] x2 tabby(1 2) [@hem]"
+
+fn start_runner() -> HostProcess {
+  write_file("scarf.draft", runner)
+  loom = start_showing("Nothing is saved")
+  press(loom, "3\r", "Pick 3 of 18")
+  loom
+}
+
+// Types the keys, and then looks for whole lines on a screen that has had time to change.
+fn expect_lines(loom: HostProcess, keys: Str, expected: [Str]) {
+  loom.type_text(keys)
+  wait(1s)
+  shown = screen(loom)
+  for wanted in expected { expect shown.lines().any(line => line.trim() == wanted) }
+}
+
+test "Esc leaves the question at the same pick, and forgets what was typed" with scenarios {
+  with_loom(() => {
+    loom = start_runner()
+    expect_lines(loom, "g14", ["> 14_"])
+    press(loom, "\x1b", "Pick 3 of 18")
+    expect_lines(loom, "g", ["You're at pick 3.", "> _"])
+  })
+}
+
+test "a quit from the question is at the pick that the weaver was on" with scenarios {
+  with_loom(() => {
+    quit(start_runner(), "g12" + each("q", "\x03"))
+    expect not screen(start_showing("Pick 3 of 18")).contains("Check the cloth")
+  })
+}
+
+test "g and Esc leave the first question as it is" with scenarios {
+  with_loom(() => {
+    write_file("scarf.draft", runner)
+    expect_lines(start_showing("Nothing is saved"), "g\x1b", [
+      "Nothing is saved in this bookmark yet.",
+      "Enter: start there   q: quit",
+    ])
+  })
+}
+
 fn damage(offset: Size) {
   var bytes = read_file_bytes("scarf.bookmark") else panic("there's no bookmark")
   bytes[offset] ^= 1

@@ -6,12 +6,25 @@ import ./draft { Sequence }
 import ./opening { Opening, Position, Question }
 import ./slots { Mark, Save, Slots }
 
-pub type State = asking(Question) | weaving(Position)
+pub type State =
+  | asking(Question)  // The run began with no place that it could trust.
+  | weaving(Position)
+  | choosing(Position)  // The weaver is still here, and is choosing a pick to go to.
+
+// Where the weaver is, if that's known.
+pub fn State.position(self) -> Position? {
+  match self {
+    :asking(_) => none
+    :weaving(position) | :choosing(position) => position
+  }
+}
 
 pub type Command =
   | forward
   | back
   | clear_warning        // The weaver has checked the cloth.
+  | ask_where            // Opens the question of which pick to go to.
+  | stay                 // Closes it with no answer.
   | choose(woven: Size)  // The answer to a Question.
   | quit
 
@@ -111,11 +124,11 @@ pub fn Session.perform(edit self, command: Command) {
 
   // A step moves one pick unless the draft ends there, and only the weaver clears a warning.
   claim if succeeds and old @state is :weaving(was) {
-    @state is :weaving(now)
+    @state.position() is some(now)
       and now.woven == match command {
         :forward => min(was.woven + 1, @picks.size)
         :back => max(was.woven - 1, 0)
-        :clear_warning | :choose(_) | :quit => was.woven
+        :clear_warning | :ask_where | :stay | :choose(_) | :quit => was.woven
       }
       and (now.doubt == was.doubt or command is :clear_warning)
   }
@@ -152,21 +165,18 @@ pub fn Session.perform(edit self, command: Command) {
     }
   }
 
-  :weaving(position) = @state else {
-    if command is :choose(woven) and woven < @picks.size { @choose(woven) }
-    return
-  }
-
-  match command {
-    :forward => if position.woven < @picks.size {
+  match (@state, command) {
+    (:asking(_), :choose(woven)) if woven < @picks.size => @choose(woven)
+    (:weaving(position), :forward) if position.woven < @picks.size =>
       @move_to(Position { ..position, woven: position.woven + 1 })
-    }
-    :back => if position.woven > 0 { @move_to(Position { ..position, woven: position.woven - 1 }) }
-    :clear_warning => @state = :weaving(Position { ..position, doubt: none })
-    :choose(_) => {}
-    :quit => if position.doubt is none {
+    (:weaving(position), :back) if position.woven > 0 =>
+      @move_to(Position { ..position, woven: position.woven - 1 })
+    (:weaving(position), :clear_warning) => @state = :weaving(Position { ..position, doubt: none })
+    (:weaving(position), :ask_where) => @state = :choosing(position)
+    (:choosing(position), :stay) => @state = :weaving(position)
+    (:weaving(position) | :choosing(position), :quit) if position.doubt is none =>
       @bookmark.save(Mark { fingerprint: @fingerprint, woven: position.woven, has_quit: true })
-    }
+    else => {}
   }
 }
 

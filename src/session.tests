@@ -40,8 +40,10 @@ test "a warning outlasts steps and a quit, until it's cleared" {
 test "nothing is written until a question is answered" {
   _ = run([:choose(2), :quit])
   before = Fs.files["mark"]
-  expect run([:forward, :back, :clear_warning, :choose(5), :quit], fingerprint: 8)
-    == :asking(:draft_changed(Position { woven: 2 }))
+  expect run(
+    [:forward, :back, :clear_warning, :ask_where, :stay, :choose(5), :quit],
+    fingerprint: 8,
+  ) == :asking(:draft_changed(Position { woven: 2 }))
   expect Fs.files["mark"] == before
 }
 
@@ -51,6 +53,26 @@ test "an answer is kept in both slots" {
   damaged = each(0, 4096)
   Fs.files["mark"][damaged] ^= 1
   expect run([], fingerprint: 8) == at(4, :damaged_slot)
+}
+
+test "nothing moves or is written while the weaver is choosing where to go" {
+  _ = run([:choose(2)])
+  var session = start()
+  before = Fs.files["mark"]
+  for command in [Command.ask_where, :forward, :back, :clear_warning, :ask_where, :choose(5)] {
+    session.perform(command)
+    expect session.state == :choosing(Position { woven: 2, doubt: :cut_short })
+  }
+
+  session.perform(:stay)
+  expect session.state == at(2, :cut_short) and Fs.files["mark"] == before
+}
+
+test "a quit while choosing is like any other, with a warning or without" {
+  _ = run([:choose(2), :ask_where, :quit])
+  expect run([]) == at(2)
+  _ = run([:ask_where, :quit])
+  expect run([]) == at(2, :cut_short)
 }
 
 fn start() -> Session {

@@ -17,15 +17,20 @@ const alarm = Style { color: :yellow, bold: true }
 // `typed` holds the digits of an answer that hasn't been entered yet.
 pub fn show(title: Str, picks: Sequence, state: State, edit typed: Text) -> Command? {
   ui.column(padding: (1, 0), () => match state {
-    :asking(question) => draw_question(title, picks, question, typed)
+    :asking(question) => draw_asking(title, picks, question, typed)
     :weaving(position) => draw_weaving(title, picks, position)
+    :choosing(position) => draw_choosing(title, picks, position, typed)
   })
 
   if ui.is_pressed(:char('q')) or ui.is_pressed(:char('c'), mods: :ctrl) { return :quit }
 
   match state {
     :asking(_) => read_answer(picks, edit typed)
-    :weaving(_) => read_step()
+    :weaving(_) => {
+      typed.clear()  // The next question opens with nothing typed.
+      read_step()
+    }
+    :choosing(_) => if ui.is_pressed(:escape) { :stay } else { read_answer(picks, edit typed) }
   }
 }
 
@@ -38,6 +43,7 @@ fn read_step() -> Command? {
   if forward_keys.any(key => ui.is_pressed(key)) { return :forward }
   if is_backspace_pressed() or back_keys.any(key => ui.is_pressed(key)) { return :back }
   if ui.is_pressed(:enter) { return :clear_warning }
+  if ui.is_pressed(:char('g')) { return :ask_where }
 
   none
 }
@@ -64,12 +70,23 @@ fn woven_before(typed: Str, picks: Sequence) -> Size? {
   if 1 <= number <= picks.size { number - 1 } else { none }
 }
 
-fn draw_question(title: Str, picks: Sequence, question: Question, typed: Str) {
+fn draw_asking(title: Str, picks: Sequence, question: Question, typed: Str) {
   ui.label(title, style: faint)
   ui.text(
     explanation(question, picks),
     style: if question is :no_bookmark { strong } else { alarm },
   )
+  draw_question(picks, typed, keys: "Enter: start there   q: quit")
+}
+
+fn draw_choosing(title: Str, picks: Sequence, position: Position, typed: Str) {
+  ui.label(title, style: faint)
+  ui.text("You're at {describe_place(picks, position.woven)}.", style: strong)
+  if position.doubt is some(doubt) { ui.text(warning(doubt), style: alarm) }
+  draw_question(picks, typed, keys: "Enter: go there   Esc: stay   q: quit")
+}
+
+fn draw_question(picks: Sequence, typed: Str, keys: Str) {
   ui.label("")
   ui.text("Which pick will you weave next, from 1 to {picks.size}?")
   ui.label("> {typed}_", style: strong)
@@ -85,7 +102,11 @@ fn draw_question(title: Str, picks: Sequence, question: Question, typed: Str) {
   }
 
   ui.spacer()
-  ui.label("Enter: start there   q: quit", style: faint)
+  ui.label(keys, style: faint)
+}
+
+pub fn describe_place(picks: Sequence, woven: Size) -> Text {
+  if woven == picks.size { "the end of the draft" } else { "pick {woven + 1}" }
 }
 
 fn explanation(question: Question, picks: Sequence) -> Text {
@@ -139,7 +160,7 @@ fn draw_weaving(title: Str, picks: Sequence, position: Position) {
   }
 
   ui.canvas((edit frame) => draw_details(edit frame, picks, position.woven))
-  ui.label("Space: next pick   Backspace: unweave   q: quit", style: faint)
+  ui.label("Space: next pick   Backspace: unweave   g: go to   q: quit", style: faint)
 }
 
 // These get whatever room is left, so they never crowd out the treadles or a warning.

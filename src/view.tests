@@ -39,7 +39,28 @@ test "the whole screen" {
     "    9   ·  ·  ■  ·",
     "   10   ■  ·  ·  ·",
     "",
-    " Space: next pick   Backspace: unweave   q: quit",
+    " Space: next pick   Backspace: unweave   g: go to …",
+  ]
+}
+
+test "the bottom line names the keys, even at the end of the draft" {
+  expect screen(scarf, :weaving(Position { woven: each(7, 14) }), (80, 24))[23]
+    == " Space: next pick   Backspace: unweave   g: go to   q: quit"
+}
+
+test "the whole screen while choosing a pick to go to" {
+  expect screen(scarf, :choosing(Position { woven: 2 }), (52, 11), "13") == [
+    " scarf.draft",
+    " You're at pick 3.",
+    "",
+    " Which pick will you weave next, from 1 to 14?",
+    " > 13_",
+    "",
+    " That pick is 2  red",
+    " rose: round 2 of 2, pick 4 of 5",
+    " repeat: round 2 of 2, pick 1 of 2",
+    "",
+    " Enter: go there   Esc: stay   q: quit",
   ]
 }
 
@@ -79,6 +100,18 @@ test "the question about a changed draft carries the warning" {
     .contains("In the old one, pick 12 came next. {sentence} Which pick will you weave next")
 }
 
+test "the question of where to go names the place, and carries the warning" {
+  (doubt, sentence) = any_warning()
+  (woven, place) = each((0, "pick 1"), (13, "pick 14"), (14, "the end of the draft"))
+  size = each((80, 24), (40, 11))
+  prompt = "Which pick will you weave next, from 1 to 14? > _ Enter: go there Esc: stay q: quit"
+  expect words(:choosing(Position { woven }), size) == "scarf.draft You're at {place}. {prompt}"
+  expect words(:choosing(Position { woven, doubt }), size)
+    == "scarf.draft You're at {place}. {sentence} {prompt}"
+  expect words(:choosing(Position { woven, doubt }), (40, 10))
+    .contains("You're at {place}. {sentence} Which pick will you weave next")
+}
+
 test "the question about a changed draft names a pick only if that can be the answer" {
   woven = each(0..20)
   asking = State.asking(:draft_changed(Position { woven }))
@@ -108,7 +141,7 @@ test "a warning allows for the second pick that a failing disk can cost" {
 
 test "a warning stands out" {
   position = Position { woven: 1, doubt: :cut_short }
-  state = each(State.weaving(position), State.asking(:draft_changed(position)))
+  state = each(State.weaving(position), :choosing(position), :asking(:draft_changed(position)))
   runs = render(scarf, state, (80, 24)).runs().flat_map(row => row)
   expect runs.first_where(run => run.text.contains("Check the cloth"))?.style
     == Style { color: :yellow, bold: true }
@@ -166,7 +199,7 @@ test "the whole screen at a tabby pick" {
     "   6   ·  ·  ·  ·  ■  ·  ·  ·",
     "   7   ·  ·  ·  ·  ·  ■  ·  ·",
     "",
-    " Space: next pick   Backspace: unweave   q: quit",
+    " Space: next pick   Backspace: unweave   g: go to …",
   ]
 }
 
@@ -218,7 +251,12 @@ test "at any width, a number is shown whole or is marked as cut" {
   )
 
   position = Position { woven: 54_321 }
-  (state, keys) = each((State.weaving(position), ""), (State.asking(:no_bookmark), "54322"))
+  (state, keys) = each(
+    (State.weaving(position), ""),
+    (State.asking(:no_bookmark), "54322"),
+    (State.choosing(position), "54322"),
+  )
+
   whole = numbers(screen(text, state, (200, 60), keys))
   for columns in 10..100 {
     expect numbers(screen(text, state, (columns, 40), keys)).difference(whole).is_empty()
@@ -266,6 +304,7 @@ table Stroke      | bytes: Str | command: Command {
   other_up        | "\x1bOA"   | :back
   page_up         | "\x1b[5~"  | :back
   enter           | "\r"       | :clear_warning
+  g               | "g"        | :ask_where
   q               | "q"        | :quit
   ctrl_c          | "\x03"     | :quit
 }
@@ -286,7 +325,7 @@ test "each key gives its own command, once for each time that it's sent" {
 test "no other key does anything at the loom" {
   state = State.weaving(Position { woven: 7, doubt: :cut_short })
   for byte in u8('!')..=u8('~') {
-    if byte != 'q' { expect commands(state, "{Char(byte)}").is_empty() }
+    if byte is not 'q' | 'g' { expect commands(state, "{Char(byte)}").is_empty() }
   }
 
   // Tab, Escape, Home, End, Insert, Delete and F1.
@@ -304,8 +343,40 @@ test "the stepping keys can't answer a question, even with Enter" {
   expect given == if stroke.command is :quit { [Command.quit] } else { [] }
 }
 
+test "only Esc, q and Ctrl-C leave the question of where to go without an answer" {
+  state = State.choosing(Position { woven: 7, doubt: any_doubt() })
+  expect commands(state, "12\x1b") == [:stay]
+  for stroke in Stroke.all {
+    expect commands(state, stroke.bytes)
+      == if stroke.command is :quit { [Command.quit] } else { [] }
+  }
+}
+
+test "no other key changes what's typed in the question of where to go" {
+  state = State.choosing(Position { woven: 7 })
+  for byte in u8(' ')..=u8('~') {
+    if byte != 'q' and not byte.is_digit() {
+      expect commands(state, "1{Char(byte)}2\r") == [:choose(11)]
+    }
+  }
+
+  // The arrows, the page keys, Home, End, Insert, Delete, F1, Alt-5 and a paste.
+  for escaped in "[A [B [C [D [5~ [6~ [H [F [2~ [3~ OP 5 [200~5\x1b[201~".words() {
+    expect commands(state, "1\x1b{escaped}2\r") == [:choose(11)]
+  }
+}
+
+test "g and Esc do nothing in the question that starts a run" {
+  expect commands(:asking(any_question()), each("g", "\x1b")).is_empty()
+}
+
 test "an answer is the number that was typed, and takes Enter" {
-  asking = State.asking(any_question())
+  asking = if each(false, true) {
+    State.choosing(Position { woven: 7 })
+  } else {
+    State.asking(any_question())
+  }
+
   expect commands(asking, "1234567890\r") == [:choose(1_234_567_889)]
   expect commands(asking, "1\r") == [:choose(0)]
   expect commands(asking, "2000000000\r") == [:choose(1_999_999_999)]
