@@ -274,12 +274,86 @@ fn expect_lines(loom: HostProcess, keys: Str, expected: [Str]) {
   for wanted in expected { expect shown.lines().any(line => line.trim() == wanted) }
 }
 
+fn go_to(loom: HostProcess, pick: Int) { press(loom, "g{pick}\r", "Pick {pick} of 18") }
+
+test "g goes to the pick that's typed, and the weaver weaves on from there" with scenarios {
+  with_loom(() => {
+    loom = start_runner()
+    question = "Which pick will you weave next, from 1 to 18?"
+    expect_lines(loom, "g", ["You're at pick 3.", question, "> _"])
+    expect_lines(loom, "11", ["That pick is 2  tabby"])
+    press(loom, "\r", "Pick 11 of 18")
+    expect_lines(loom, "", ["Press 2  tabby", "rose: round 2 of 2, pick 1 of 3"])
+    press(loom, " ", "Pick 12 of 18")
+    expect_lines(loom, "", ["Press 3"])
+  })
+}
+
+test "a jump can go ahead or behind, and the next run resumes there" with scenarios {
+  with_loom(() => {
+    loom = start_runner()
+    go_to(loom, 16)
+    go_to(loom, 2)
+    press(loom, "\x7f", "Pick 1 of 18")
+    expect_lines(loom, "", ["Press 1"])
+    go_to(loom, 10)
+    quit(loom)
+
+    resumed = start_showing("Pick 10 of 18")
+    expect_lines(resumed, "", ["Press 5"])
+    expect not screen(resumed).contains("Check the cloth")
+  })
+}
+
+test "the question stays until it's answered with a pick of the draft" with scenarios {
+  with_loom(() => {
+    loom = start_runner()
+    expect_lines(loom, "g\r", ["You're at pick 3.", "> _"])
+    expect_lines(loom, "19\r", ["You're at pick 3.", "> 19_", "The draft has no such pick."])
+    expect_lines(loom, "\x7f\x7f\x7f \x1b[C\x1b[A\x1b[6~g", ["You're at pick 3.", "> _"])
+    press(loom, "6\r", "Pick 6 of 18")
+    expect_lines(loom, "", ["Press 3"])
+  })
+}
+
+test "g works at the end of the draft" with scenarios {
+  with_loom(() => {
+    loom = start_runner()
+    go_to(loom, 18)
+    press(loom, " ", "Finished")
+    expect_lines(loom, "g", ["You're at the end of the draft."])
+    press(loom, "\x1b", "Finished")
+    go_to(loom, 1)
+    expect_lines(loom, "", ["hem: round 1 of 2, pick 1 of 2"])
+  })
+}
+
+test "a jump gives the same screen as stepping there" with scenarios {
+  with_loom(() => {
+    loom = start_runner()
+    go_to(loom, 1)
+    var stepped = List<Text>()
+    for pick in 1..=18 {
+      stepped.push(screen(loom))
+      press(loom, " ", if pick == 18 { "Finished" } else { "Pick {pick + 1} of 18" })
+    }
+
+    // This order visits every pick, from ahead and from behind.
+    for turn in 0..18 {
+      woven = turn * 7 % 18
+      go_to(loom, woven + 1)
+      expect screen(loom) == stepped[woven]
+    }
+  })
+}
+
 test "Esc leaves the question at the same pick, and forgets what was typed" with scenarios {
   with_loom(() => {
     loom = start_runner()
     expect_lines(loom, "g14", ["> 14_"])
     press(loom, "\x1b", "Pick 3 of 18")
     expect_lines(loom, "g", ["You're at pick 3.", "> _"])
+    press(loom, "3\r", "Pick 3 of 18")
   })
 }
 

@@ -25,7 +25,7 @@ pub type Command =
   | clear_warning        // The weaver has checked the cloth.
   | ask_where            // Opens the question of which pick to go to.
   | stay                 // Closes it with no answer.
-  | choose(woven: Size)  // The answer to a Question.
+  | choose(woven: Size)  // The answer to either question.
   | quit
 
 pub type Session {
@@ -166,7 +166,7 @@ pub fn Session.perform(edit self, command: Command) {
   }
 
   match (@state, command) {
-    (:asking(_), :choose(woven)) if woven < @picks.size => @choose(woven)
+    (:asking(_), :choose(woven)) if woven < @picks.size => @jump_to(Position { woven })
     (:weaving(position), :forward) if position.woven < @picks.size =>
       @move_to(Position { ..position, woven: position.woven + 1 })
     (:weaving(position), :back) if position.woven > 0 =>
@@ -174,18 +174,20 @@ pub fn Session.perform(edit self, command: Command) {
     (:weaving(position), :clear_warning) => @state = :weaving(Position { ..position, doubt: none })
     (:weaving(position), :ask_where) => @state = :choosing(position)
     (:choosing(position), :stay) => @state = :weaving(position)
+    (:choosing(position), :choose(woven)) if woven < @picks.size =>
+      @jump_to(Position { ..position, woven })
     (:weaving(position) | :choosing(position), :quit) if position.doubt is none =>
       @bookmark.save(Mark { fingerprint: @fingerprint, woven: position.woven, has_quit: true })
     else => {}
   }
 }
 
-fn Session.choose(edit self, woven: Size) {
-  require @state is :asking(_), woven < @picks.size
+fn Session.jump_to(edit self, position: Position) {
+  require position.woven < @picks.size
 
-  // The place goes in both slots, so that neither is left damaged or in another draft.
-  @bookmark.save(Mark { fingerprint: @fingerprint, woven })
-  @move_to(Position { woven })
+  // The place goes in both slots, so that neither is left damaged, in another draft or far away.
+  @bookmark.save(Mark { fingerprint: @fingerprint, woven: position.woven })
+  @move_to(position)
 }
 
 fn Session.move_to(edit self, position: Position) {

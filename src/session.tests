@@ -75,6 +75,20 @@ test "a quit while choosing is like any other, with a warning or without" {
   expect run([]) == at(2, :cut_short)
 }
 
+test "a jump is kept in both slots, wherever it goes" {
+  (from, to) = (each(0..5), each(0..5))
+  expect run([:choose(from), :ask_where, :choose(to)]) == at(to)
+  damaged = each(0, 4096)
+  Fs.files["mark"][damaged] ^= 1
+  expect run([]) == at(to, :damaged_slot)
+}
+
+test "a warning outlasts a jump, and the quit after it" {
+  _ = run([:choose(0)])
+  expect run([:ask_where, :choose(4), :quit]) == at(4, :cut_short)
+  expect run([]) == at(4, :cut_short)
+}
+
 fn start() -> Session {
   Session.start(notation.parse("1 x5"), 7, Bookmark.open("mark"))
 }
