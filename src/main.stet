@@ -89,7 +89,12 @@ fn perform(edit current: Session, command: Command) {
   tasks.uncanceled(forever, () => current.perform(command)) catch cause {
     var message = "can't save the bookmark: {cause}."
     if current.state.position() is some(position) {
-      message += " The last place saved was {view.describe_place(current.picks, position.woven)}."
+      shown = view.describe_place(current.picks, position.woven)
+      message += if current.half_saved is some(woven) {
+        " The last place saved was pick {woven + 1}, and the last one shown was {shown}."
+      } else {
+        " The last place saved was {shown}."
+      }
     }
 
     fail Failure { message }

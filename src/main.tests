@@ -3,7 +3,7 @@ import codec
 import extra/tui
 import server/scenarios {
   CommandResult, HostProcess, becomes_true, read_file, read_file_bytes, run_command, start_command,
-  write_file, power_loss, remove_file, set_disk_fault, wait,
+  write_file, power_loss, remove_file, set_disk_fault, wait, main_host,
 }
 
 const arguments = "scarf.draft scarf.bookmark"
@@ -473,6 +473,25 @@ test "a step that can't be saved isn't shown, and ends the run" with scenarios {
 
     set_disk_fault(:ok)
     press(start_showing("Pick 12 of 30"), "", "Check the cloth")
+  })
+}
+
+test "a jump that can't be saved isn't shown, and names where the next run resumes" with scenarios {
+  with_loom(() => {
+    loom = start_at(3)
+    (good_flushes, saved, message) = each(
+      (0, 3, "The last place saved was pick 3."),
+      (1, 25, "The last place saved was pick 25, and the last one shown was pick 3."),
+    )
+
+    main_host().edit_disk((edit disk) => { disk.syncs_before_failure = good_flushes })
+    loom.type_text("g25\r  ")
+    expect loom.wait_for_exit(1s) == 1
+    expect loom.terminal_output().contains(message)
+
+    main_host().edit_disk((edit disk) => { disk.syncs_before_failure = none })
+    if each(false, true) { power_loss() }
+    press(start_showing("Pick {saved} of 30"), "", "Check the cloth")
   })
 }
 

@@ -31,6 +31,8 @@ pub type Command =
 pub type Session {
   pub readonly picks: Sequence,
   pub readonly state: State,
+  // Where a jump was going, if only its first save was made.
+  pub readonly half_saved: Size? = none,
   fingerprint: u64,
   bookmark: Bookmark,
 }
@@ -102,6 +104,8 @@ pub fn Session.start(take picks: Sequence, fingerprint: u64, take bookmark: Book
 // A command that makes no sense in the current state does nothing. If a save fails, the state stays
 // as it was, and the session has to end.
 pub fn Session.perform(edit self, command: Command) {
+  require @half_saved is none
+
   claim fails == Bookmark.save failed _
   claim if fails { @state == old @state }
   claim @picks == old @picks and @fingerprint == old @fingerprint
@@ -187,7 +191,9 @@ fn Session.jump_to(edit self, position: Position) {
 
   // The place goes in both slots, so that neither is left damaged, in another draft or far away.
   @bookmark.save(Mark { fingerprint: @fingerprint, woven: position.woven })
+  @half_saved = position.woven
   @move_to(position)
+  @half_saved = none
 }
 
 fn Session.move_to(edit self, position: Position) {
