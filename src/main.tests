@@ -551,6 +551,39 @@ test "whatever fails in an answer, it asks again or resumes at the answer" with 
   })
 }
 
+test "whatever fails in a jump, it resumes at one end of it, with a warning" with scenarios {
+  with_loom(() => {
+    loom = start_at(3)
+    was_shown = simulate(() => {
+      loom.type_text("g25\r")
+      _ = becomes_true(30s, () => is_showing(loom, 25) or loom.exit_code() is not none)
+      is_showing(loom, 25)
+    })
+
+    power_loss()
+    resumed = start_showing(" of 30")
+    expect is_showing(resumed, 25) or (is_showing(resumed, 3) and not was_shown)
+    expect screen(resumed).contains("Check the cloth")
+  })
+}
+
+test "a jump waits for a slow disk, and a signal lets both of its saves finish" with scenarios {
+  with_loom(() => {
+    loom = start_at(3)
+    set_disk_fault(:slow(500ms))
+    loom.type_text("g25\r")
+    wait(100ms)
+    expect not is_showing(loom, 25)
+    loom.signal(:term)
+    expect loom.wait_for_exit(10s) == 128 + 15
+
+    set_disk_fault(:ok)
+    power_loss()
+    damage(each(24, 4096 + 24))
+    _ = start_showing("Pick 25 of 30")
+  })
+}
+
 test "a wrong command line exits with 2" with scenarios {
   with_loom(() => {
     words = each("", "scarf.draft", "{arguments} more", "--fast {arguments}")
@@ -613,9 +646,18 @@ test "once its bookmark is removed, a copy can't move the one that takes its pla
 
 type Ending = quit | kill | hang_up | interrupt | power_cut
 type Mishap = nothing | newest_damaged | older_damaged | both_damaged | draft_edited
-type Action = forward | back | enter | second_copy | restart(Ending, Mishap)
+
+type Action =
+  | forward
+  | back
+  | enter
+  | go_to(PickNumber)
+  | stay(typed: PickNumber)
+  | second_copy
+  | restart(Ending, Mishap, is_choosing: Bool)
+
 type Actions = List<Action> where it.size <= 12
-type FirstPick = Int where 1 <= it <= 30
+type PickNumber = Int where 1 <= it <= 30
 
 // What the rules in NOTES.md say of a weaver's day. `before` is the pick in the save before the
 // last, and pick 31 is the end.
@@ -659,7 +701,7 @@ fn cause(mishap: Mishap) {
   }
 }
 
-test "a day at the loom agrees with a plain model" (first: FirstPick, actions: Actions)
+test "a day at the loom agrees with a plain model" (first: PickNumber, actions: Actions)
     with scenarios {
   with_loom(() => {
     var loom = start_at(first), model = Model { pick: first, before: first }
@@ -677,8 +719,14 @@ test "a day at the loom agrees with a plain model" (first: FirstPick, actions: A
           loom.type_text("\r")
           model.is_warned = false
         }
+        :go_to(pick) => {
+          loom.type_text("g{pick}\r")
+          model = Model { ..model, pick, before: pick }
+        }
+        :stay(typed) => loom.type_text("g0\r\x7f{typed} \x1b")
         :second_copy => expect_refusal(arguments, "another copy is using scarf.bookmark")
-        :restart(ending, mishap) => {
+        :restart(ending, mishap, is_choosing) => {
+          if is_choosing { press(loom, "g{first}", "That pick is") }
           end_run(loom, ending)
           is_clean = ending is :quit and not model.is_warned
           if is_clean { model.save(model.pick) }

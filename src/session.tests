@@ -210,7 +210,8 @@ test "a slot whose flush keeps failing doesn't fall further behind with each run
   expect really_saved().holding(torn, none).newest()?.mark.woven == 4
 }
 
-type Move = forward | back
+type Woven = Size where it < 5
+type Move = forward | back | jump(Woven)
 type Moves = List<Move> where it.size <= 12
 
 fn expect_really_near(shown: Size) {
@@ -261,8 +262,22 @@ test "after power cuts at any moment, the place is the one shown or the one aske
       :weaving(resumed) = session.state else panic("it asked")
       (shown, wanted) = (resumed.woven, resumed.woven)
       for move in moves {
-        wanted = (shown + if move is :forward { 1 } else { -1 }).clamp(0, 5)
-        session.perform(if move is :forward { :forward } else { :back })
+        match move {
+          :forward => {
+            wanted = min(shown + 1, 5)
+            session.perform(:forward)
+          }
+          :back => {
+            wanted = max(shown - 1, 0)
+            session.perform(:back)
+          }
+          :jump(woven) => {
+            wanted = woven
+            session.perform(:ask_where)
+            session.perform(:choose(woven))
+          }
+        }
+
         shown = wanted
       }
     } catch io.Error(_) {}

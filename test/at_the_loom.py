@@ -127,6 +127,23 @@ def test_large_draft():
     with Loom("huge") as loom:
         loom.expect(f"Pick {last - 1} of {last}")
         loom.expect("Press 1+3")
+        loom.type("g2\r")
+        loom.expect(f"Pick 2 of {last}")
+        loom.expect("Press 2+4")
+
+
+def test_going_across_the_longest_draft():
+    last = 2**56
+    write_draft("longest", f"[1 2] x{last // 2}")
+    with Loom("longest") as loom:
+        loom.expect("Which pick")
+        loom.type(f"1\rg{last + 1}\r")
+        loom.expect("The draft has no such pick.")
+        loom.type("\x1b")
+        loom.expect(f"Pick 1 of {last}")
+        loom.type(f"g{last}\r")
+        loom.expect(f"Pick {last} of {last}")
+        assert [woven for _, woven, _ in sound_slots("longest")] == [last - 1, last - 1]
 
 
 def test_short_draft_of_many_picks():
@@ -158,5 +175,6 @@ def test_large_draft_with_tabby():
 
 test_kill_lock_and_damage()
 test_large_draft()
+test_going_across_the_longest_draft()
 test_short_draft_of_many_picks()
 test_large_draft_with_tabby()
