@@ -36,12 +36,14 @@ pub type Session {
   fingerprint: u64,
   bookmark: Bookmark,
 }
-  // The place that the weaver sees is in the draft, and is the newest one saved.
-  claim if @state is :weaving(position) {
-    position.woven <= @picks.size and is_saved(@bookmark.slots, @fingerprint, position.woven)
+  // The place that the weaver sees is in the draft. It's the newest one saved, unless a jump
+  // failed halfway.
+  claim if @state.position() is some(position) {
+    position.woven <= @picks.size
+      and is_saved(@bookmark.slots, @fingerprint, @half_saved else position.woven)
   }
   // If either slot were lost now, the other would resume within a pick of that place.
-  claim if @state is :weaving(position) {
+  claim if @state.position() is some(position) and @half_saved is none {
     is_near(@bookmark.slots.first, @fingerprint, position.woven, @picks.size)
       and is_near(@bookmark.slots.second, @fingerprint, position.woven, @picks.size)
   }
@@ -65,7 +67,7 @@ pub fn Session.start(take picks: Sequence, fingerprint: u64, take bookmark: Book
   }
 
   claim if succeeds {
-    result.picks == old picks and result.fingerprint == fingerprint
+    result.picks == old picks and result.fingerprint == fingerprint and result.half_saved is none
   }
 
   // A power cut in those saves costs nothing, and doesn't take a warning away.
@@ -108,6 +110,10 @@ pub fn Session.perform(edit self, command: Command) {
 
   claim fails == Bookmark.save failed _
   claim if fails { @state == old @state }
+  claim if @half_saved is some(woven) {
+    fails and command == :choose(woven) and old @state is not :weaving(_)
+  }
+
   claim @picks == old @picks and @fingerprint == old @fingerprint
 
   // While there's a question, only an answer that's in the draft saves anything or ends it.
@@ -126,6 +132,32 @@ pub fn Session.perform(edit self, command: Command) {
     if old @state is :asking(_) { command == :choose(mark.woven) }
   }
 
+  // While the weaver is choosing where to go, only a pick of the draft moves them, and only that
+  // or a quit saves anything.
+  claim if old @state is :choosing(was)
+      and not (command is :choose(woven) and woven < @picks.size) {
+    @state == (if command is :stay { State.weaving(was) } else { State.choosing(was) })
+      and (command is :quit or Bookmark.save never called)
+  }
+
+  claim before Bookmark.save(_, mark) {
+    if old @state is :choosing(was) {
+      command == :choose(mark.woven) or (command is :quit and mark.woven == was.woven)
+    }
+  }
+
+  // They land on that pick as steps would have left them, with any warning that they had.
+  claim if succeeds
+      and old @state is :choosing(was)
+      and command is :choose(woven)
+      and woven < @picks.size {
+    @state == :weaving(Position { woven, doubt: was.doubt })
+      and is_rewritten(@bookmark.slots, old @bookmark.slots)
+  }
+
+  // That question opens when it's asked for, and at no other time.
+  claim if old @state is :weaving(_) { (@state is :choosing(_)) == (command is :ask_where) }
+
   // A step moves one pick unless the draft ends there, and only the weaver clears a warning.
   claim if succeeds and old @state is :weaving(was) {
     @state.position() is some(now)
@@ -139,7 +171,7 @@ pub fn Session.perform(edit self, command: Command) {
 
   claim if command is :clear_warning and @state is :weaving(now) { now.doubt is none }
 
-  // No save is over a pick away from the one before it, so losing one can't cost more.
+  // No step's save is over a pick away from the one before it, so losing one can't cost more.
   claim before Bookmark.save(_, mark) {
     if old @state is :weaving(was) { (mark.woven - was.woven).abs() <= 1 }
   }
@@ -148,7 +180,7 @@ pub fn Session.perform(edit self, command: Command) {
   // that was asked for, and warns unless it's the one that was asked for.
   claim before Bookmark.save(saved, mark) {
     every cut: Cut {
-      if old @state is :weaving(was) and not shows_quit(old @bookmark.slots) {
+      if (old @state).position() is some(was) and not shows_quit(old @bookmark.slots) {
         after_cut(saved.slots, mark, cut, old @fingerprint, old @picks.size) is :resume(found)
           and (found.woven == mark.woven or (found.woven == was.woven and found.doubt is not none))
       }
@@ -157,7 +189,7 @@ pub fn Session.perform(edit self, command: Command) {
 
   // That holds until the weaver quits, which spares the next run a warning if there's none now.
   claim if succeeds
-      and @state is :weaving(now)
+      and @state.position() is some(now)
       and (old @state is :asking(_) or not shows_quit(old @bookmark.slots)) {
     shows_quit(@bookmark.slots) == (command is :quit and now.doubt is none)
   }
@@ -165,7 +197,7 @@ pub fn Session.perform(edit self, command: Command) {
   // Only a quit with no warning on the screen spares the next run a warning.
   claim before Bookmark.save(_, mark) {
     if mark.has_quit {
-      command is :quit and old @state is :weaving(was) and was.doubt is none
+      command is :quit and (old @state).position() is some(was) and was.doubt is none
     }
   }
 
@@ -193,7 +225,6 @@ fn Session.jump_to(edit self, position: Position) {
   @bookmark.save(Mark { fingerprint: @fingerprint, woven: position.woven })
   @half_saved = position.woven
   @move_to(position)
-  @half_saved = none
 }
 
 fn Session.move_to(edit self, position: Position) {
@@ -202,4 +233,5 @@ fn Session.move_to(edit self, position: Position) {
 
   @bookmark.save(Mark { fingerprint: @fingerprint, woven: position.woven })
   @state = :weaving(position)
+  @half_saved = none
 }

@@ -50,6 +50,10 @@ fn read_step() -> Command? {
 
 // There's no default answer, so a key that's tapped out of habit can't choose a place.
 fn read_answer(picks: Sequence, edit typed: Text) -> Command? {
+  claim if result is some(command) {
+    command is :choose(woven) and woven < picks.size and typed.to_int() == woven + 1
+  }
+
   for digit in "0123456789".chars {
     if ui.is_pressed(:char(digit)) { typed.push_char(digit) }
   }
