@@ -80,17 +80,24 @@ fn draw_asking(title: Str, picks: Sequence, question: Question, typed: Str) {
     explanation(question, picks),
     style: if question is :no_bookmark { strong } else { alarm },
   )
-  draw_question(picks, typed, keys: "Enter: start there   q: quit")
+  draw_question(picks, typed)
+  ui.spacer()
+  ui.label("Enter: start there   q: quit", style: faint)
 }
 
 fn draw_choosing(title: Str, picks: Sequence, position: Position, typed: Str) {
-  ui.label(title, style: faint)
-  ui.text("You're at {describe_place(picks, position.woven)}.", style: strong)
-  if position.doubt is some(doubt) { ui.text(warning(doubt), style: alarm) }
-  draw_question(picks, typed, keys: "Enter: go there   Esc: stay   q: quit")
+  // A preview with many repeats is cut short, so that it can't hide the way out.
+  ui.column(height: :fill, () => {
+    ui.label(title, style: faint)
+    ui.text("You're at {describe_place(picks, position.woven)}.", style: strong)
+    if position.doubt is some(doubt) { ui.text(warning(doubt), style: alarm) }
+    draw_question(picks, typed)
+  })
+
+  ui.label("Enter: go there   Esc: stay   q: quit", style: faint)
 }
 
-fn draw_question(picks: Sequence, typed: Str, keys: Str) {
+fn draw_question(picks: Sequence, typed: Str) {
   ui.label("")
   ui.text("Which pick will you weave next, from 1 to {picks.size}?")
   ui.label("> {typed}_", style: strong)
@@ -104,9 +111,6 @@ fn draw_question(picks: Sequence, typed: Str, keys: Str) {
   } else if not typed.is_empty() {
     ui.text("The draft has no such pick.", style: alarm)
   }
-
-  ui.spacer()
-  ui.label(keys, style: faint)
 }
 
 pub fn describe_place(picks: Sequence, woven: Size) -> Text {

@@ -64,6 +64,13 @@ test "the whole screen while choosing a pick to go to" {
   ]
 }
 
+test "a preview with many repeats leaves the question of where to go its bottom line" {
+  text = "[".repeat(100) + "1 2" + "]".repeat(100)
+  lines = screen(text, :choosing(Position { woven: 0 }), (80, 24), "2")
+  expect lines[4..8] == [" > 2_", "", " That pick is 2", " repeat: pick 2 of 2"]
+  expect lines[23] == " Enter: go there   Esc: stay   q: quit"
+}
+
 test "a small screen keeps the treadles and the warning" {
   text = screen(scarf, :weaving(Position { woven: 1, doubt: :damaged_slot }), (40, 10)).join(" ")
   expect text.contains("Press 2+4") and text.contains("Check the cloth") and not text.contains(">")
