@@ -30,6 +30,7 @@ None.
 - If a save fails, or the bookmark is removed or replaced during a run, the step isn't shown. The program stops, and names the last place that it showed, if there was one. If just the second save of a jump fails, it names the new place too, since the next run resumes there.
 - A slot that the disk can't read counts as damaged.
 - Ctrl-H counts as Backspace, since some terminals send it for that key.
+- Esc with a letter or a digit within 50 ms is read as Alt and that key, which does nothing.
 - A key that's held down repeats, and each repeat is a step. So is a stepping key that's pressed while the program starts, before its screen appears.
 - A draft is UTF-8 text, whose lines end in LF, CR LF or CR.
 - `[@rose]` holds what's inside the brackets of the latest repeat named rose to have closed before it in the text, without what followed that `]`. Reusing a repeat doesn't close the repeats inside it again.

@@ -10,10 +10,11 @@ The bookmark can be anywhere, but its name has to end in `.bookmark`. The first 
 |-|-|
 | Space, Right, Down, Page Down | Goes to the next pick |
 | Backspace, Left, Up, Page Up | Goes back one, for unweaving |
+| g | Asks which pick to go to. Type its number and press Enter, or press Esc to stay |
 | Enter | Clears a warning, once you've checked the cloth |
 | q, Ctrl-C | Quits |
 
-If a save was damaged or the last run was cut short, it resumes from the newest sound save and tells you to check the cloth. If both saves are damaged or the draft has changed, it asks for your place. To start over or jump far, quit and remove the bookmark.
+If a save was damaged or the last run was cut short, it resumes from the newest sound save and tells you to check the cloth. If both saves are damaged or the draft has changed, it asks for your place. To start over or jump far, press `g`. A warning stays through a jump, until you press Enter again.
 
 ## Writing a draft
     # A rosepath scarf on four shafts.
@@ -66,13 +67,15 @@ The numbers are those of the rules in NOTES.md. No proof says that a file call s
 **One pick at most, and a warning (2, 3).**
 - A slot reads back as it was written, and counts as sound only if its checksum matches. The slots share no block.
 - A save never writes to the newest sound slot, and is written and flushed before it counts. A failed save doesn't move your place in that run.
-- A step moves exactly one pick, except at the draft's ends. While you weave, both slots hold a place in this draft within a pick of yours, and both were written and flushed by this run.
-- If a power cut keeps, drops or tears a step's save, the next run resumes at the place you were shown or the one you asked for, and has a warning unless it's the one you asked for. A cut in the saves that start a run costs nothing, and takes no warning away. The proof supposes that a cut touches only the slot that's being written, that the slot which a run resumes from is really on the disk (see Limits), and that no step follows a quit, which is tested.
-- A run that resumes has a warning unless both slots are sound and the newest was saved by a quit. Steps don't clear a warning, and nor does a quit. Showing it is only tested.
+- A step moves exactly one pick, except at the draft's ends. While you weave, even just after a jump, both slots hold a place in this draft within a pick of yours, and both were written and flushed by this run.
+- If a power cut keeps, drops or tears a step's save, or either of a jump's two, the next run resumes at the place you were shown or the one you asked for, and has a warning unless it's the one you asked for. A cut in the saves that start a run costs nothing, and takes no warning away. The proof supposes that a cut touches only the slot that's being written, that the slot which a run resumes from is really on the disk (see Limits), and that no step or jump follows a quit, which is tested.
+- A run that resumes has a warning unless both slots are sound and the newest was saved by a quit. Steps and jumps don't clear a warning, and nor does a quit. Showing it is only tested.
 
 **The latest save wins (4).** It's the newest whatever place it holds, and losing either slot leaves that save or the one before. At startup the file is flushed before it's read, and each slot is taken from its own block, unless the disk fails to read one.
 
-**Asking (5).** A run resumes only from the newest sound save, and only if that has this draft's fingerprint, which is the CRC-64 of all the text that was read. Otherwise it asks, and saves nothing until you answer with a pick that's in the draft. Then it saves just that place. Opening the bookmark may create an empty file, but changes no byte of one, and nothing but those saves and the ones above writes to it.
+**Asking (5).** A run resumes only from the newest sound save, and only if that has this draft's fingerprint, which is the CRC-64 of all the text that was read. Otherwise it asks, and saves nothing until you answer with a pick that's in the draft. Then it saves just that place. Opening the bookmark may create an empty file, but changes no byte of one, and nothing but those saves, a jump's and the ones above writes to it.
+
+**Going to a pick (9, 10).** A number that's entered counts only if the draft has that pick, and then it stands for just that pick. Once it's saved in both slots, you're there with any warning that you had, just as steps would have left you. Until then your place doesn't move, and nothing else is saved but a quit, at the pick that you were on. Which key does what, and that the screen is the same as after stepping, are only tested.
 
 **The lock (6).** The bookmark is opened once, and its slots are read only after an exclusive lock has been taken. That the lock keeps a second copy out is only tested.
 
@@ -80,6 +83,7 @@ The numbers are those of the rules in NOTES.md. No proof says that a file call s
 - That the checksum notices a torn slot, and the fingerprint a changed draft, even one of the same length. Random damage would get past the checksum about once in four billion times.
 - The notation and the screen. Generated drafts are followed from their text to the treadles, the large digits, the repeats and the chart. Drafts with reuse, reversal and tabby are generated too, and compared with a slow model from their text to each pick, turn and repeat. How those look on the screen is tested by examples. Each digit is compared with a picture, and each warning and question with its words. At every width from 10 columns to 99, a number is shown whole or is marked as cut.
 - Every key, and that the screen is painted only after the save.
+- The places that are named when a save fails.
 - That flushes which keep failing, run after run, leave the disk within a pick of the last place shown.
 - A power cut while an answer is saved, blanking a slot after a failed flush, and stopping when the bookmark is removed or replaced.
 - The whole program under kills, signals, power cuts, torn writes, a failing disk and second copies. Those run on a simulated machine, and test/at_the_loom.py kills the built program and damages its file. No real power cut was tried.
@@ -89,4 +93,5 @@ Indexes and arithmetic that the compiler couldn't prove safe are checked as the 
 ## Limits
 - All of it relies on a disk that has really kept what it says it has flushed.
 - A tap counts once the screen has moved. If the disk stalls and you weave on, a power cut loses every tap that was still waiting.
+- A jump counts once the screen has moved, too. If the power or the disk fails before then, the next run may resume at either end of it, however far apart they are. You're told to check the cloth, though the warning still says "a pick or two".
 - A disk that fails can cost two picks: the step that it failed to save, and one more. Linux goes on serving a save whose flush failed, so the program blanks that slot. If it's killed first, or the disk refuses that too, the next run takes the save for a real one, and the second pick is lost if that run's first save is torn or fails. A bookmark that was cut down to one slot, and fails a flush as it grows back, can do the same. You're still told to check the cloth, and that's why a warning says "a pick or two".
