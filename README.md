@@ -56,11 +56,14 @@ It has 134 picks, and pick 9 reads `Press 1  tabby white`. Tabby picks take turn
 It's a file of two slots, each in its own block of 4,096 bytes, with a counter and a CRC-32. src/slots.stet gives the layout. The program holds an `flock` on it while it runs.
 
 ## What's proved
-The numbers are those of the rules in NOTES.md. No proof says that a file call succeeds, so it's the tests that show that a good draft and bookmark are accepted.
+The numbers are those of the rules in NOTES.md. These gaps are shared:
+- The proofs are about the place that the program holds, and the commands that it's given. Reading your keys and drawing the screen are only tested. Keys can be lost as the program starts or while a save is slow (see REVIEWS.md). On a slow disk, the screen can also be several picks behind what's saved.
+- They suppose that nothing else writes to the bookmark during a run. Copying a file over it isn't noticed, and the next run may then resume at the wrong place with no warning.
+- No proof says that a file call succeeds, so it's the tests that show that a good draft and bookmark are accepted.
 
-**The right treadles (1).** The pick that's looked up for a place is the one you'd reach by writing every repeat out, reversing those that are marked, and then putting the tabby in. So is its turn, if it's a tabby pick, and the total is the length of that list. src/written_out.stet says what that means. Picks and repeats are kept in the order they're added. No pick uses a treadle above the draft's highest, which sets the chart's width. As a repeat's round and pick numbers are worked out, they add up to how many of its picks come before, tabby aside. Counting those from the other end inside a reversed repeat, listing every repeat around a pick, reading the draft's text (which includes finding what a reuse names) and drawing the screen are only tested.
+**The right treadles (1).** The pick that's looked up is the one you'd reach by writing every repeat out, reversing those that are marked, and then putting the tabby in, as src/written_out.stet defines. The total is the length of that list, and the chart's width allows for every treadle that's used. Reading the draft's text, which includes finding what a reuse names, is only tested. So are the lines that say where you are in each repeat, though their round and pick numbers are proved to be in range.
 
-**Tabby takes turns (7).** A tabby pick is always followed by a pick that isn't one, and the pick after that never has the same turn. A tabby is accepted only if its two picks press different treadles, which is checked as each one is read.
+**Tabby takes turns (7).** A tabby pick is always followed by a pick that isn't one, and the pick after that never has the same turn. Each tabby is checked as it's read, and is refused if its two picks press the same treadles. Where two different tabbies meet, the same treadle can still come twice running, as in `[3] tabby(1 2) [4] tabby(2 1)`.
 
 **Older drafts (8).** A draft with no tabby gains no picks. That an older draft's text reads as it did, and its bookmark resumes, is only tested.
 
@@ -68,16 +71,19 @@ The numbers are those of the rules in NOTES.md. No proof says that a file call s
 - A slot reads back as it was written, and counts as sound only if its checksum matches. The slots share no block.
 - A save never writes to the newest sound slot, and is written and flushed before it counts. A failed save doesn't move your place in that run.
 - A step moves exactly one pick, except at the draft's ends. While you weave, even just after a jump, both slots hold a place in this draft within a pick of yours, and both were written and flushed by this run.
-- If a power cut keeps, drops or tears a step's save, or either of a jump's two, the next run resumes at the place you were shown or the one you asked for, and has a warning unless it's the one you asked for. A cut in the saves that start a run costs nothing, and takes no warning away. The proof supposes that a cut touches only the slot that's being written, that the slot which a run resumes from is really on the disk (see Limits), and that no step or jump follows a quit, which is tested.
-- A run that resumes has a warning unless both slots are sound and the newest was saved by a quit. Steps and jumps don't clear a warning, and nor does a quit. Showing it is only tested.
+- If the power fails while a step or a jump is being saved, the next run resumes where that move ended, or else where it began, with a warning. For a jump, those can be far apart.
+- If the power fails in the saves that start a run, you keep your place and any warning.
+- A run that resumes has a warning unless both slots are sound and the newest was saved by a quit. Steps and jumps don't clear a warning, and nor does a quit.
 
-**The latest save wins (4).** It's the newest whatever place it holds, and losing either slot leaves that save or the one before. At startup the file is flushed before it's read, and each slot is taken from its own block, unless the disk fails to read one.
+The two proofs about power cuts suppose that a cut touches only the slot that's being written, and that the slot which a run resumes from is really on the disk (see Limits). They also suppose that no step or jump follows a quit, which is tested.
 
-**Asking (5).** A run resumes only from the newest sound save, and only if that has this draft's fingerprint, which is the CRC-64 of all the text that was read. Otherwise it asks, and saves nothing until you answer with a pick that's in the draft. Then it saves just that place. Opening the bookmark may create an empty file, but changes no byte of one, and nothing but those saves, a jump's and the ones above writes to it.
+**The latest save wins (4).** It counts as the newest even if it was a step backward, and losing either slot leaves that save or the one before. At startup the file is flushed before it's read, and each slot is taken from its own block, unless the disk fails to read one.
 
-**Going to a pick (9, 10).** A number that's entered counts only if the draft has that pick, and then it stands for just that pick. Once it's saved in both slots, you're there with any warning that you had, just as steps would have left you. Until then your place doesn't move, and nothing else is saved but a quit, at the pick that you were on. Which key does what, and that the screen is the same as after stepping, are only tested.
+**Asking (5).** A run resumes only from the newest sound save, and only if that has this draft's fingerprint, which is the CRC-64 of all its text. Otherwise it asks, and saves nothing until you answer with a pick that's in the draft. Then it saves just that place. Opening the bookmark may create an empty file, but the program changes a bookmark only when it saves.
 
-**The lock (6).** The bookmark is opened once, and its slots are read only after an exclusive lock has been taken. That the lock keeps a second copy out is only tested.
+**Going to a pick (9, 10).** The number in the question counts only if the draft has that pick, and then it stands for just that pick. Once it's saved in both slots, you're there with any warning that you had, just as steps would have left you. Until then your place doesn't move, and nothing else is saved but a quit, at the pick that you were on. That the question holds just the digits that you typed is only tested.
+
+**The lock (6).** The slots are read only after an exclusive lock has been taken on the bookmark. That the lock keeps a second copy out is only tested.
 
 ## What's only tested
 - That the checksum notices a torn slot, and the fingerprint a changed draft, even one of the same length. Random damage would get past the checksum about once in four billion times.
@@ -85,7 +91,7 @@ The numbers are those of the rules in NOTES.md. No proof says that a file call s
 - Every key, and that the screen is painted only after the save.
 - The places that are named when a save fails.
 - That flushes which keep failing, run after run, leave the disk within a pick of the last place shown.
-- A power cut while an answer is saved, blanking a slot after a failed flush, and stopping when the bookmark is removed or replaced.
+- A power cut while an answer is saved, blanking a slot after a failed flush, and stopping when the bookmark is removed or another file is renamed over it.
 - The whole program under kills, signals, power cuts, torn writes, a failing disk and second copies. Those run on a simulated machine, and test/at_the_loom.py kills the built program and damages its file. No real power cut was tried.
 
 Indexes and arithmetic that the compiler couldn't prove safe are checked as the program runs. If such a check failed, the run would end as one that was cut short.
