@@ -42,3 +42,34 @@ The draft is `[hem: 1 2] x2 [rose: 3 4 5] x2 tabby(1 2) [@hem]`, unless another 
 - **Tabby can use one treadle twice running.** `[3] tabby(1 2) [4] tabby(2 1)` gives 1, 3, 1, 4, as NOTES.md says. That would be a flaw in the cloth, and nothing points it out.
 - **Any file whose name ends in `.bookmark` is overwritten** once the question is answered. A text file of 16,000 bytes was called a damaged bookmark, and then replaced.
 - **A bookmark that's created through a symbolic link to another folder** doesn't get that folder flushed, by `strace`. On some file systems, a power cut soon afterward could lose the whole file. I saw no loss.
+
+## 2027-01-06, a second look, at 42403aa
+The code hasn't changed since the review above, so its findings stand. I drove the built program on a pseudo-terminal and under a shell in tmux. No real power cut was tried.
+
+These showed no bug:
+- 200 generated drafts in the older notation, with names such as `@a` and `tabby`. Each was bookmarked by a build of 3c8dd70, and resumed in this one with the same screen, apart from the bottom line.
+- 150 kills at random moments of a step, a flipped bit in each byte of both records, a read error in either slot or both, and a disk with no locks.
+- Job control (Ctrl-Z, `bg`, `fg`, `kill %1`, and a start with `&`), nine signals, and a signal during a slow save.
+- 100 steps while the window was being resized, 20,000 steps in one run, keys that follow `q`, and the odd key codes of the Linux console and rxvt.
+- A pipe, a device, a folder, a dangling link or the draft's hard link as the bookmark, a renamed folder, and names that aren't UTF-8.
+- About 45 typing slips and odd encodings in a draft, and notes in wide, combining and right-to-left scripts.
+
+### Bugs, worst first
+Both are small. The draft is `[hem: 1 2] x2 [rose: 3 4 5] x2 tabby(1 2) [@hem]`.
+
+**1. A quit with a warning on the screen doesn't notice that the bookmark was removed or replaced, so the place is lost in silence.**
+- Input: with a new `other.bookmark`, answer 15 and quit. With a new `a.bookmark`, answer 3 and `kill -9` the program. Start again, leave the warning up, and press Space three times, to pick 6. Do `rm a.bookmark` or `mv other.bookmark a.bookmark`, and then press `q`.
+- Right: it exits with 1 and names pick 6. NOTES.md says that a run saves "once more at a quit", and that it "names the last place that it showed" if the bookmark is removed or replaced during a run. It does just that if Enter is pressed before the `q`, or if there was no warning.
+- Seen: it exits with 0 and prints nothing, so pick 6 is neither on the screen nor in a bookmark. After `rm`, the next run says "Nothing is saved in this bookmark yet." After `mv`, it shows "Pick 15 of 18" with no warning, though NOTES.md says that a warning which wasn't cleared comes back.
+
+**2. A finished draft that's made longer is said to have had a pick that it never had.**
+- Input: answer 18, press Space for "Finished", and quit. Add ` [3 4] x5` to the draft, and start again.
+- Right: something true of the old draft, such as "you had woven 18 picks", which it says if only a comment is added. The old one had 18 picks, so none came next.
+- Seen: "The draft has changed. In the old one, pick 19 came next." That's the right number to type if picks were added at the end. But a weaver who has put a new, longer pattern in the file is told that the old one was left unfinished.
+
+### For the owner to decide
+- **The Enter that starts the program can clear the warning, if it bounces or is held.** After a kill, the warning appeared 0.11 s into the next run, and an Enter at 0.25 s, when a held key may begin to repeat, cleared it. It was up for 0.15 s, and after `q` it didn't come back. An Enter that comes before the screen is dropped, as it should be.
+- **Picks before a name are dropped without a word.** `[1 2 3 4 rose: 5 6] x2`, where an inner pair of brackets was forgotten, has 4 picks and begins with "Press 5". The only sign is a repeat named "1 2 3 4 rose". Likewise `[#1: 1 2 3` with `4 5] x2` on the next line loses 1, 2 and 3 to a comment.
+- **A very small screen hides parts of a question, which can still be answered.** At 30×8, the question about a changed draft has no room for "Check the cloth", and the answer ends that warning. At 80×5, or 80×6 with a warning, `g` doesn't show the number that's typed, and Enter goes there.
+- **Scrolling may move the place.** Many terminals send Up and Down for the wheel or the touchpad in a full-screen program. Those are stepping keys, and the program's output doesn't turn that off. I had no such terminal to try.
+- **With SIGHUP ignored, closing the terminal exits with 0,** which NOTES.md keeps for a quit. The next run does warn.
