@@ -644,6 +644,38 @@ test "once its bookmark is removed, a copy can't move the one that takes its pla
   })
 }
 
+fn bookmark_bytes() -> List<u8> {
+  read_file_bytes("scarf.bookmark") else panic("there's no bookmark")
+}
+
+// The bytes of a bookmark that was quit at pick 15 of the runner, and has had more saves than a new
+// one.
+fn other_bookmark() -> List<u8> {
+  write_file("scarf.draft", runner)
+  quit(start_showing("Nothing is saved"), "15\rq")
+  for _ in 0..2 { quit(start_showing("Pick 15 of 18")) }
+  other = bookmark_bytes()
+  remove_file("scarf.bookmark")
+  other
+}
+
+fn expect_stop_at(loom: HostProcess, keys: Str, place: Str) {
+  loom.type_text(keys)
+  expect loom.wait_for_exit(1s) == 1
+  expect loom.terminal_output().contains("The last place saved was {place}.")
+}
+
+test "a bookmark that's copied over stops the next step, jump or quit" with scenarios {
+  with_loom(() => {
+    other = other_bookmark()
+    quit(start_runner())
+    loom = start_showing("Pick 3 of 18")
+    write_file("scarf.bookmark", other)
+    expect_stop_at(loom, each(" ", "q", "g9\r"), "pick 3")
+    expect bookmark_bytes() == other
+  })
+}
+
 type Ending = quit | kill | hang_up | interrupt | power_cut
 type Mishap = nothing | newest_damaged | older_damaged | both_damaged | draft_edited
 
