@@ -289,3 +289,38 @@ test "after power cuts at any moment, the place is the one shown or the one aske
     expect found.woven == wanted or found.doubt is not none
   }
 }
+
+// What something else can do to a bookmark during a run.
+type Offset = Size where it < 8192
+type Meddling = remove | rename_over | flip(Offset) | cut_to(Offset) | append | restore_backup
+
+fn meddle(meddling: Meddling, backup: [u8]) {
+  match meddling {
+    :remove => io.remove("mark")
+    :rename_over => io.save("mark", io.read("mark"))
+    :flip(offset) => Fs.files["mark"][offset] ^= 1
+    :cut_to(size) => Fs.files["mark"].truncate(size)
+    :append => Fs.files["mark"].push(0)
+    :restore_backup => Fs.files["mark"] = backup
+  }
+}
+
+fn contents() -> List<u8>? {
+  if io.exists("mark") { io.read("mark") } else { none }
+}
+
+test "whatever was done to the bookmark, the next step, jump or quit fails and writes nothing" (
+  meddling: Meddling,
+  target: Woven,
+) {
+  _ = run([:choose(2), :quit])
+  backup = io.read("mark")
+  var session = start()
+  command = each(Command.forward, :back, :choose(target), :quit)
+  if command is :choose(_) { session.perform(:ask_where) }
+
+  meddle(meddling, backup)
+  (state, left) = (session.state, contents())
+  expect session.perform(command) fails io.Error { reason: :changed, .. }
+  expect session.state == state and contents() == left
+}
