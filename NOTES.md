@@ -14,6 +14,7 @@ None.
 8. Every draft that was accepted before reuse, reversal and tabby keeps its picks, and its bookmark resumes as before.
 9. When I go to a pick, I land on the one whose number I typed, with the same treadles, repeat lines and chart as if I had stepped there.
 10. Once `g` has opened its question, my place doesn't move until I press Enter on a pick that's in the draft.
+11. If my bookmark was removed, replaced or overwritten since its last save, my next step, jump or quit tells me so and names my place.
 
 ## Other rules
 - Each step is one write, to the older slot. A run also saves in both slots as it starts, and once more at a quit.
@@ -27,8 +28,9 @@ None.
 - `g` asks the same question while weaving or at "Finished", under "You're at pick 3." or "You're at the end of the draft.", with nothing typed. It takes digits, Backspace, Enter, Esc, q and Ctrl-C, and ignores other keys. Esc goes back to the pick that the weaver was on, and a quit there is an ordinary quit at that pick.
 - `g` and Esc do nothing in the question that starts a run, and digits and Esc do nothing while weaving.
 - The question about a changed draft names the pick that came next in the old one. If the new draft has no such pick, it says how many were woven.
-- If a save fails, or the bookmark is removed or replaced during a run, the step isn't shown. The program stops, and names the last place that it showed, if there was one. If just the second save of a jump fails, it names the new place too, since the next run resumes there.
-- A slot that the disk can't read counts as damaged.
+- If a save fails, or the bookmark is removed, replaced or overwritten during a run, the step isn't shown. The program stops, and names the last place that it showed, if there was one. If just the second save of a jump fails, it names the new place too, since the next run resumes there.
+- A bookmark counts as overwritten if its size, or any byte of either slot's block, has changed. Nothing more is written to it.
+- A slot that the disk can't read counts as damaged, and not as overwritten.
 - Ctrl-H counts as Backspace, since some terminals send it for that key.
 - Esc with a letter or a digit within 50 ms is read as Alt and that key, which does nothing.
 - A key that's held down repeats, and each repeat is a step. So is a stepping key that's pressed while the program starts, before its screen appears.

@@ -58,7 +58,7 @@ It's a file of two slots, each in its own block of 4,096 bytes, with a counter a
 ## What's proved
 The numbers are those of the rules in NOTES.md. These gaps are shared:
 - The proofs are about the place that the program holds, and the commands that it's given. Reading your keys and drawing the screen are only tested. Keys can be lost as the program starts or while a save is slow (see REVIEWS.md). On a slow disk, the screen can also be several picks behind what's saved.
-- They suppose that nothing else writes to the bookmark during a run. Copying a file over it isn't noticed, and the next run may then resume at the wrong place with no warning.
+- They suppose that nothing else writes to the bookmark during a run. The program looks for that before each save.
 - No proof says that a file call succeeds, so it's the tests that show that a good draft and bookmark are accepted.
 
 **The right treadles (1).** The pick that's looked up is the one you'd reach by writing every repeat out, reversing those that are marked, and then putting the tabby in, as src/written_out.stet defines. The total is the length of that list, and the chart's width allows for every treadle that's used. Reading the draft's text, which includes finding what a reuse names, is only tested. So are the lines that say where you are in each repeat, though their round and pick numbers are proved to be in range.

@@ -6,9 +6,13 @@ import ./slots { Mark, Save, Slot, Slots, decode, encode, slot_size }
 pub type Bookmark {
   path: Path,
   file: io.File,
+  contents: Contents,  // As this run found them or last left them.
   pub readonly slots: Slots,
   pub readonly was_empty: Bool,
 }
+
+// A block is none if the file ends too soon for it, or the disk can't read it.
+data Contents { size: Size, blocks: [List<u8>?; 2] }
 
 // Another program holds the file's lock.
 pub data InUse {}
@@ -45,9 +49,10 @@ pub fn Bookmark.open(path: Path) -> Bookmark {
   // before the save behind it is overwritten.
   file.sync()
 
-  slots = Slots { first: read_slot(file, :first), second: read_slot(file, :second) }
-  was_empty = file.size() == 0
-  Bookmark { path, file, slots, was_empty }
+  contents = read_contents(file)
+  slots = Slots { first: contents.save_in(:first), second: contents.save_in(:second) }
+  was_empty = contents.size == 0
+  Bookmark { path, file, contents, slots, was_empty }
 }
 
 spec fn slots_in(contents: [u8]) -> Slots {
@@ -57,10 +62,34 @@ spec fn slots_in(contents: [u8]) -> Slots {
   }
 }
 
-fn read_slot(file: io.File, slot: Slot) -> Save? {
+fn read_contents(file: io.File) -> Contents {
+  Contents { size: file.size(), blocks: [read_block(file, :first), read_block(file, :second)] }
+}
+
+fn read_block(file: io.File, slot: Slot) -> List<u8>? {
   // A sector that was torn may fail to read at all, until it's written again.
-  block = file.read_exact(slot.offset, slot_size) catch io.Error { reason: :other, .. } { none }
-  decode(try block)
+  file.read_exact(slot.offset, slot_size) catch io.Error { reason: :other, .. } { none }
+}
+
+fn Contents.save_in(self, slot: Slot) -> Save? { decode(try @blocks[Int(slot)]) }
+
+// A block that can't be read is damaged, which is no sign that something else wrote to it.
+fn Contents.differs_from(self, known: Contents) -> Bool {
+  @size != known.size or Slot.all.any(slot => {
+    @blocks[Int(slot)] is some(now) and known.blocks[Int(slot)] is some(was) and now != was
+  })
+}
+
+fn Contents.put(edit self, slot: Slot, take block: List<u8>) {
+  @size = max(@size, slot.offset + slot_size)
+  @blocks[Int(slot)] = block
+}
+
+// Fails if the file was removed, replaced or overwritten, since the next run wouldn't find this
+// one's place in it. The lock only keeps out programs that ask for it.
+fn Bookmark.check_unchanged(self) {
+  is_in_place = io.stat(@path) is some(named) and named.is_same_file(@file.stat())
+  if not is_in_place or read_contents(@file).differs_from(@contents) { fail @file.error(:changed) }
 }
 
 // Makes `mark` the newest save, on the disk itself. Don't save again after a failure.
@@ -70,6 +99,10 @@ pub fn Bookmark.save(edit self, mark: Mark) {
   claim if succeeds {
     @slots == (old @slots).holding((old @slots).older(), (old @slots).next_save(mark))
   }
+
+  // Nothing is written to a file that something else has changed.
+  claim before io.File.write_at(_, _, _) { Bookmark.check_unchanged returned _ }
+  claim before lay_out(_) { Bookmark.check_unchanged returned _ }
 
   // The newest sound slot is never touched.
   claim before io.File.write_at(_, at, block) {
@@ -94,20 +127,18 @@ pub fn Bookmark.save(edit self, mark: Mark) {
     after io.File.write_at(_, _, _) returned _ { io.File.sync returned _ }
   }
 
-  // If the file was removed or replaced, the next run wouldn't see this save, nor another copy
-  // this lock.
-  is_in_place = io.stat(@path) is some(named) and named.is_same_file(@file.stat())
-  if not is_in_place { fail @file.error(:changed) }
-
-  if @slots.newest() is none { lay_out(@file) }
+  @check_unchanged()
+  if @slots.newest() is none { @contents = lay_out(@file) }
 
   slot = @slots.older()
   save = @slots.next_save(mark)
-  write_slot(@file, slot, encode(save)) catch e {
+  encoded = encode(save)
+  write_slot(@file, slot, encoded) catch e {
     @retract(slot) catch _ {}  // The first failure is the one to report.
     fail e
   }
 
+  @contents.put(slot, encoded)
   @slots = @slots.holding(slot, save)
 }
 
@@ -116,11 +147,14 @@ fn write_slot(file: io.File, slot: Slot, block: [u8]) {
   file.sync()
 }
 
+fn blank_block() -> List<u8> { List.filled(slot_size, u8(0)) }
+
 // Gives both slots fresh blocks on the disk, so that a later save doesn't have to grow the file.
-fn lay_out(file: io.File) {
+fn lay_out(file: io.File) -> Contents {
   file.resize(0)
-  file.add(List.filled(2 * slot_size, u8(0)))
+  file.add(blank_block() + blank_block())
   file.sync()
+  Contents { size: 2 * slot_size, blocks: [blank_block(), blank_block()] }
 }
 
 // After a failed flush, Linux goes on serving bytes that the disk never got. The next run would
@@ -128,7 +162,5 @@ fn lay_out(file: io.File) {
 // because the first refuses all writes by then.
 fn Bookmark.retract(self, slot: Slot) {
   again = io.open_to_write(@path, create: false)
-  if again.stat().is_same_file(@file.stat()) {
-    write_slot(again, slot, List.filled(slot_size, u8(0)))
-  }
+  if again.stat().is_same_file(@file.stat()) { write_slot(again, slot, blank_block()) }
 }

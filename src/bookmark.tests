@@ -142,6 +142,34 @@ test "a save fails if the file was removed or replaced" {
   expect bookmark.save(Mark { fingerprint: 7, woven: 7 }) fails io.Error { reason: :changed, .. }
 }
 
+test "a first save doesn't wipe a bookmark that was copied in meanwhile" {
+  save_all([5, 6])
+  other = io.read("mark")
+  io.save("mark", List.filled(each(0, 100, 8192), u8(1)))
+  var bookmark = Bookmark.open("mark")
+  Fs.files["mark"] = other
+  expect bookmark.save(Mark { fingerprint: 7, woven: 0 }) fails io.Error { reason: :changed, .. }
+  expect Fs.files["mark"] == other
+}
+
+test "writing the same bytes over a bookmark doesn't change it, whatever its size" {
+  save_all([5, 6])
+  io.open_to_write("mark").resize(each(4096, 5000, 8192, 9000))
+  var bookmark = Bookmark.open("mark")
+  for woven in 7..10 {
+    Fs.write_file("mark", io.read("mark"))
+    expect bookmark.save(Mark { fingerprint: 7, woven }) succeeds
+  }
+}
+
+test "a slot that can't be read, at the start or later, doesn't stop a save" {
+  save_all([5, 6])
+  if each(false, true) { Disk.read_at.answer_next(:failed(:other)) }
+  var bookmark = Bookmark.open("mark")
+  if each(false, true) { Disk.read_at.answer_next(:failed(:other)) }
+  expect bookmark.save(Mark { fingerprint: 7, woven: 7 }) succeeds
+}
+
 test "blanking a slot spares a file that has taken the bookmark's place" {
   save_all([5, 6])
   bookmark = Bookmark.open("mark")
