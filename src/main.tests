@@ -676,6 +676,42 @@ test "a bookmark that's copied over stops the next step, jump or quit" with scen
   })
 }
 
+// Starts a run of the runner at pick 3, with a warning that has only just appeared.
+fn start_warned() -> HostProcess {
+  killed = start_runner()
+  killed.signal(:kill)
+  expect killed.wait_for_exit(1s) is not none
+
+  loom = start_command(arguments, has_terminal: true)
+  wait(150ms)
+  expect is_warning(loom)
+  loom
+}
+
+fn is_warning(loom: HostProcess) -> Bool { screen(loom).contains("Check the cloth") }
+
+test "a quit under a warning names the place if the bookmark is lost" with scenarios {
+  with_loom(() => {
+    other = other_bookmark()
+    loom = start_warned()
+    press(loom, "   ", "Pick 6 of 18")
+    remove_file("scarf.bookmark")
+    if each(false, true) { write_file("scarf.bookmark", other) }
+    expect_stop_at(loom, "q", "pick 6")
+  })
+}
+
+test "a quit under a warning leaves a sound bookmark as it is" with scenarios {
+  with_loom(() => {
+    loom = start_warned()
+    press(loom, "   ", "Pick 6 of 18")
+    saved = bookmark_bytes()
+    quit(loom)
+    expect bookmark_bytes() == saved
+    expect is_warning(start_showing("Pick 6 of 18"))
+  })
+}
+
 type Ending = quit | kill | hang_up | interrupt | power_cut
 type Mishap = nothing | newest_damaged | older_damaged | both_damaged | draft_edited
 
