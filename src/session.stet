@@ -116,6 +116,11 @@ pub fn Session.perform(edit self, command: Command) {
 
   claim @picks == old @picks and @fingerprint == old @fingerprint
 
+  // No step, jump or quit goes through without a look at the bookmark, even if it saves nothing.
+  claim if succeeds and is_step_jump_or_quit(old @state, command, @picks.size) {
+    Bookmark.check_unchanged returned _
+  }
+
   // While there's a question, only an answer that's in the draft saves anything or ends it.
   claim if old @state is :asking(_) and not (command is :choose(woven) and woven < @picks.size) {
     Bookmark.save never called and @state == old @state

@@ -313,11 +313,20 @@ test "whatever was done to the bookmark, the next step, jump or quit fails and w
   meddling: Meddling,
   target: Woven,
 ) {
-  _ = run([:choose(2), :quit])
+  // The weaver is at any place, even an end of the draft, with a warning or without.
+  steps = List.filled(each(0..=5), Command.forward)
+  _ = run([Command.choose(0)] + steps + List.filled(each(0, 1), Command.quit))
   backup = io.read("mark")
   var session = start()
-  command = each(Command.forward, :back, :choose(target), :quit)
-  if command is :choose(_) { session.perform(:ask_where) }
+  (is_choosing, command) = each(
+    (false, Command.forward),
+    (false, Command.back),
+    (false, Command.quit),
+    (true, Command.choose(target)),
+    (true, Command.quit),
+  )
+
+  if is_choosing { session.perform(:ask_where) }
 
   meddle(meddling, backup)
   (state, left) = (session.state, contents())

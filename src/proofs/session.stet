@@ -1,5 +1,13 @@
-// The words that the claims about power cuts use.
+// The words that the session's claims use.
 part of session
+
+spec fn is_step_jump_or_quit(state: State, command: Command, picks: Int) -> Bool {
+  match state {
+    :asking(_) => false
+    :weaving(_) => command is :forward | :back | :quit
+    :choosing(_) => command is :quit or (command is :choose(woven) and woven < picks)
+  }
+}
 
 // What a power cut can do to a save that's under way.
 type Cut = kept | dropped | torn
