@@ -29,6 +29,7 @@ None.
 - `g` and Esc do nothing in the question that starts a run, and digits and Esc do nothing while weaving.
 - The question about a changed draft names the pick that came next in the old one. If the new draft has no such pick, it says how many were woven.
 - If a save fails, or the bookmark is removed, replaced or overwritten during a run, the step isn't shown. The program stops, and names the last place that it showed, if there was one. If just the second save of a jump fails, it names the new place too, since the next run resumes there.
+- A step that the draft has no room for, and a quit under a warning, save nothing, but stop in the same way if the bookmark is lost. A quit from the question that starts a run has no place to name, and doesn't.
 - A bookmark counts as overwritten if its size, or any byte of either slot's block, has changed. Nothing more is written to it.
 - A slot that the disk can't read counts as damaged, and not as overwritten.
 - Ctrl-H counts as Backspace, since some terminals send it for that key.

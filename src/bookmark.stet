@@ -87,7 +87,7 @@ fn Contents.put(edit self, slot: Slot, take block: List<u8>) {
 
 // Fails if the file was removed, replaced or overwritten, since the next run wouldn't find this
 // one's place in it. The lock only keeps out programs that ask for it.
-fn Bookmark.check_unchanged(self) {
+pub fn Bookmark.check_unchanged(self) {
   is_in_place = io.stat(@path) is some(named) and named.is_same_file(@file.stat())
   if not is_in_place or read_contents(@file).differs_from(@contents) { fail @file.error(:changed) }
 }

@@ -103,12 +103,12 @@ pub fn Session.start(take picks: Sequence, fingerprint: u64, take bookmark: Book
   Session { picks, state, fingerprint, bookmark }
 }
 
-// A command that makes no sense in the current state does nothing. If a save fails, the state stays
-// as it was, and the session has to end.
+// A command that makes no sense in the current state does nothing. If a save fails or the bookmark
+// has been changed, the state stays as it was, and the session has to end.
 pub fn Session.perform(edit self, command: Command) {
   require @half_saved is none
 
-  claim fails == Bookmark.save failed _
+  claim fails == (Bookmark.save failed _ or Bookmark.check_unchanged failed _)
   claim if fails { @state == old @state }
   claim if @half_saved is some(woven) {
     fails and command == :choose(woven) and old @state is not :weaving(_)
@@ -219,6 +219,8 @@ pub fn Session.perform(edit self, command: Command) {
       @jump_to(Position { ..position, woven })
     (:weaving(position) | :choosing(position), :quit) if position.doubt is none =>
       @bookmark.save(Mark { fingerprint: @fingerprint, woven: position.woven, has_quit: true })
+    // A step at the draft's edge and a quit under a warning have nothing to save.
+    (:weaving(_), :forward | :back | :quit) | (:choosing(_), :quit) => @bookmark.check_unchanged()
     else => {}
   }
 }
