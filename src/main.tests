@@ -712,6 +712,25 @@ test "a quit under a warning leaves a sound bookmark as it is" with scenarios {
   })
 }
 
+// Presses the keys one at a time, as a person would.
+fn tap(loom: HostProcess, keys: Str) {
+  for key in keys.chars {
+    loom.type_text("{key}")
+    wait(300ms)
+  }
+}
+
+test "Esc and the key after it both count while a save is slow" with scenarios {
+  with_loom(() => {
+    loom = start_runner()
+    set_disk_fault(:slow(2500ms))
+    (keys, pick) = each((" g1\x1bg2\r", 2), (" g14\x1b  ", 6))
+    tap(loom, keys)
+    wait(20s)
+    expect screen(loom).contains("Pick {pick} of 18")
+  })
+}
+
 type Ending = quit | kill | hang_up | interrupt | power_cut
 type Mishap = nothing | newest_damaged | older_damaged | both_damaged | draft_edited
 
