@@ -731,6 +731,77 @@ test "Esc and the key after it both count while a save is slow" with scenarios {
   })
 }
 
+table Tap   | bytes: Str | step: Int {
+  space     | " "        | 1
+  right     | "\x1b[C"   | 1
+  page_down | "\x1b[6~"  | 1
+  backspace | "\x7f"     | -1
+  ctrl_h    | "\x08"     | -1
+  up        | "\x1bOA"   | -1
+  g         | "g"        | 0
+  one       | "1"        | 0
+  two       | "2"        | 0
+  escape    | "\x1b"     | 0
+  enter     | "\r"       | 0
+}
+
+// Keys that are drawn one by one seldom get through a question, so each turn has a whole one.
+data Turn { before: Tap, answer: (Tap, Tap), is_entered: Bool, after: Tap }
+type Turns = List<Turn> where 1 <= it.size <= 3
+
+fn keys_of(turns: [Turn]) -> List<Tap> {
+  var taps = List<Tap>()
+  for turn in turns {
+    ending = if turn.is_entered { Tap.enter } else { Tap.escape }
+    taps.extend([turn.before, :g, :two, turn.answer.0, turn.answer.1, ending, turn.after])
+  }
+
+  taps
+}
+
+// Where the keys lead from pick 20 of the scarf, by README.md's table. Pick 31 is the end.
+fn heading_after(taps: [Tap]) -> Text {
+  var pick = 20, typed = "", is_choosing = false
+  for key in taps {
+    if not is_choosing {
+      pick = (pick + key.step).clamp(1, 31)
+      (typed, is_choosing) = ("", key is :g)
+      continue
+    }
+
+    match key {
+      :one | :two => typed += key.bytes
+      :backspace | :ctrl_h => _ = typed.pop()
+      :escape => is_choosing = false
+      :enter => if typed.to_int() is some(number) and number <= 30 {
+        (pick, is_choosing) = (number, false)
+      }
+      else => {}
+    }
+  }
+
+  if is_choosing { return "> {typed}_" }
+  if pick == 31 { "Finished" } else { "Pick {pick} of 30" }
+}
+
+fn expect_each_to_count(loom: HostProcess, taps: [Tap]) {
+  for key in taps {
+    loom.type_text(key.bytes)
+    wait(300ms)
+  }
+
+  wait(1m)
+  expect screen(loom).contains(heading_after(taps))
+}
+
+test "each key counts once and in order, however slow the disk is" (turns: Turns) with scenarios {
+  with_loom(() => {
+    loom = start_at(20)
+    set_disk_fault(:slow(each(1ms, 700ms, 2500ms)))
+    expect_each_to_count(loom, [Tap.space] + keys_of(turns))
+  })
+}
+
 type Ending = quit | kill | hang_up | interrupt | power_cut
 type Mishap = nothing | newest_damaged | older_damaged | both_damaged | draft_edited
 
