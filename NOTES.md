@@ -15,6 +15,7 @@ None.
 9. When I go to a pick, I land on the one whose number I typed, with the same treadles, repeat lines and chart as if I had stepped there.
 10. Once `g` has opened its question, my place doesn't move until I press Enter on a pick that's in the draft.
 11. If my bookmark was removed, replaced or overwritten since its last save, my next step, jump or quit tells me so and names my place.
+12. Each stepping key, and each key of a jump, counts once and in order, however slow the disk is.
 
 ## Other rules
 - Each step is one write, to the older slot. A run also saves in both slots as it starts, and once more at a quit.
@@ -33,7 +34,7 @@ None.
 - A bookmark counts as overwritten if its size, or any byte of either slot's block, has changed. Nothing more is written to it.
 - A slot that the disk can't read counts as damaged, and not as overwritten.
 - Ctrl-H counts as Backspace, since some terminals send it for that key.
-- Esc with a letter or a digit within 50 ms is read as Alt and that key, which does nothing.
+- Alt with a key counts as Esc and then that key, if the terminal sends it that way.
 - A key that's held down repeats, and each repeat is a step. So is a stepping key that's pressed while the program starts, before its screen appears.
 - A draft is UTF-8 text, whose lines end in LF, CR LF or CR.
 - `[@rose]` holds what's inside the brackets of the latest repeat named rose to have closed before it in the text, without what followed that `]`. Reusing a repeat doesn't close the repeats inside it again.

@@ -106,7 +106,8 @@ fn weave(title: Str, edit current: Session) -> Failure? {
   var typed = "", failure: Failure? = none
 
   // An Enter that's left over from the shell would clear a warning before it was seen.
-  options = ui.Options { uses_mouse: false, drops_stray_enter: true }
+  // Keys that wait on a save arrive together, so Esc and the next one mustn't be read as Alt.
+  options = ui.Options { uses_mouse: false, uses_alt: false, drops_stray_enter: true }
   _ = ui.run_without_undo(options, (edit provider) => {
     with ui.View = edit provider {
       if view.show(title, current.picks, current.state, edit typed) is some(command) {

@@ -6,7 +6,7 @@ const scarf = `[hem: 1+3 2+4] x2 [rose: 1 [2 "red" 3] x2] x2`
 fn render(text: Str, state: State, size: (Int, Int), keys: Str = "") -> Frame {
   picks = notation.parse(text)
   var session = ui.Session.new(size), typed = ""
-  session.send_keys(keys)
+  session.send_keys(keys, uses_alt: false)
   session.render((edit provider) => with ui.View = edit provider {
     _ = show("scarf.draft", picks, state, edit typed)
   })
@@ -287,7 +287,7 @@ test "every place can be drawn at any size" (woven: Woven, columns: u8, rows: u8
 fn commands(state: State, keys: Str) -> List<Command> {
   picks = notation.parse("1 x2000000000")
   var session = ui.Session.new((80, 24)), typed = "", given = List<Command>()
-  session.send_keys(keys)
+  session.send_keys(keys, uses_alt: false)
   _ = session.render((edit provider) => with ui.View = edit provider {
     if show("scarf.draft", picks, state, edit typed) is some(command) { given.push(command) }
   })
@@ -367,10 +367,15 @@ test "no other key changes what's typed in the question of where to go" {
     }
   }
 
-  // The arrows, the page keys, Home, End, Insert, Delete, F1, Alt-5 and a paste.
-  for escaped in "[A [B [C [D [5~ [6~ [H [F [2~ [3~ OP 5 [200~5\x1b[201~".words() {
+  // The arrows, the page keys, Home, End, Insert, Delete, F1 and a paste.
+  for escaped in "[A [B [C [D [5~ [6~ [H [F [2~ [3~ OP [200~5\x1b[201~".words() {
     expect commands(state, "1\x1b{escaped}2\r") == [:choose(11)]
   }
+}
+
+test "Alt with a key is Esc and then that key" {
+  expect commands(:choosing(Position { woven: 7 }), "\x1bq") == [:stay, :quit]
+  expect commands(:weaving(Position { woven: 7 }), "\x1b ") == [:forward]
 }
 
 test "g and Esc do nothing in the question that starts a run" {
