@@ -802,6 +802,22 @@ test "each key counts once and in order, however slow the disk is" (turns: Turns
   })
 }
 
+test "an Enter that bounces doesn't clear a warning, and a later one does" with scenarios {
+  with_loom(() => {
+    loom = start_warned()
+    wait(100ms)
+    loom.type_text("\r")
+    wait(2s)
+    expect is_warning(loom)
+    quit(loom)
+
+    again = start_showing("Check the cloth")
+    wait(1500ms)
+    quit(again, "\rq")
+    expect not is_warning(start_showing("Pick 3 of 18"))
+  })
+}
+
 type Ending = quit | kill | hang_up | interrupt | power_cut
 type Mishap = nothing | newest_damaged | older_damaged | both_damaged | draft_edited
 
