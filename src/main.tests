@@ -677,14 +677,14 @@ test "a bookmark that's copied over stops the next step, jump or quit" with scen
 }
 
 // Starts a run of the runner at pick 3, with a warning that has only just appeared.
-fn start_warned() -> HostProcess {
+fn start_warned(flush: Duration = 1ms) -> HostProcess {
   killed = start_runner()
   killed.signal(:kill)
   expect killed.wait_for_exit(1s) is not none
 
+  set_disk_fault(:slow(flush))
   loom = start_command(arguments, has_terminal: true)
-  wait(150ms)
-  expect is_warning(loom)
+  while not is_warning(loom) and loom.exit_code() is none { wait(10ms) }
   loom
 }
 
@@ -815,6 +815,35 @@ test "an Enter that bounces doesn't clear a warning, and a later one does" with 
     wait(1500ms)
     quit(again, "\rq")
     expect not is_warning(start_showing("Pick 3 of 18"))
+  })
+}
+
+test "Enter clears a warning just if it's pressed after the first second" with scenarios {
+  with_loom(() => {
+    // A step on a slow disk keeps the Enter waiting, which mustn't change what it means.
+    loom = start_warned(flush: each(1ms, 2500ms))
+    steps = each(0, 1)
+    loom.type_text(" ".repeat(steps))
+    delay = each(10ms, 500ms, 950ms, 1050ms, 1500ms, 3s)
+    wait(delay)
+    loom.type_text("\r ")
+    wait(10s)
+    expect is_warning(loom) == (delay < 1s)
+    expect screen(loom).contains("Pick {4 + steps} of 18")
+  })
+}
+
+test "steps, a jump and a quit work in a warning's first second" with scenarios {
+  with_loom(() => {
+    loom = start_warned()
+    for (keys, pick) in [(" ", 4), ("\x7f", 3), ("g9\r", 9)] {
+      loom.type_text(keys)
+      wait(100ms)
+      expect screen(loom).contains("Pick {pick} of 18") and is_warning(loom)
+    }
+
+    loom.type_text("q")
+    expect loom.wait_for_exit(100ms) == 0
   })
 }
 
