@@ -16,6 +16,7 @@ None.
 10. Once `g` has opened its question, my place doesn't move until I press Enter on a pick that's in the draft.
 11. If my bookmark was removed, replaced or overwritten since its last save, my next step, jump or quit tells me so and names my place.
 12. Each stepping key, and each key of a jump, counts once and in order, however slow the disk is.
+13. A warning that I haven't cleared stays, and comes back in the next run.
 
 ## Other rules
 - Each step is one write, to the older slot. A run also saves in both slots as it starts, and once more at a quit.

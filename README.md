@@ -11,7 +11,7 @@ The bookmark can be anywhere, but its name has to end in `.bookmark`. The first 
 | Space, Right, Down, Page Down | Goes to the next pick |
 | Backspace, Left, Up, Page Up | Goes back one, for unweaving |
 | g | Asks which pick to go to. Type its number and press Enter, or press Esc to stay |
-| Enter | Clears a warning, once you've checked the cloth |
+| Enter | Clears a warning, once you've checked the cloth. It does nothing in the warning's first second on the screen |
 | q, Ctrl-C | Quits |
 
 If a save was damaged or the last run was cut short, it resumes from the newest sound save and tells you to check the cloth. If both saves are damaged or the draft has changed, it asks for your place. To start over or jump far, press `g`. A warning stays through a jump, until you press Enter again.
@@ -98,6 +98,7 @@ Indexes and arithmetic that the compiler couldn't prove safe are checked as the 
 
 ## Limits
 - All of it relies on a disk that has really kept what it says it has flushed.
+- The Enter that starts the program can't clear a warning by bouncing. But if you hold it for longer than the warning's first second on the screen, it may.
 - A tap counts once the screen has moved. If the disk stalls and you weave on, a power cut loses every tap that was still waiting.
 - A jump counts once the screen has moved, too. If the power or the disk fails before then, the next run may resume at either end of it, however far apart they are. You're told to check the cloth, though the warning still says "a pick or two".
 - A disk that fails can cost two picks: the step that it failed to save, and one more. Linux goes on serving a save whose flush failed, so the program blanks that slot. If it's killed first, or the disk refuses that too, the next run takes the save for a real one, and the second pick is lost if that run's first save is torn or fails. A bookmark that was cut down to one slot, and fails a flush as it grows back, can do the same. You're still told to check the cloth, and that's why a warning says "a pick or two".

@@ -11,6 +11,7 @@ import terminal
 import extra/term_ui as ui
 import ./bookmark { Bookmark }
 import ./draft { Sequence }
+import ./keyboard { EarlyKeys, Keyboard }
 import ./notation
 import ./session { Command, Session }
 import ./view
@@ -105,12 +106,14 @@ fn perform(edit current: Session, command: Command) {
 fn weave(title: Str, edit current: Session) -> Failure? {
   var typed = "", failure: Failure? = none
 
-  // An Enter that's left over from the shell would clear a warning before it was seen.
   // Keys that wait on a save arrive together, so Esc and the next one mustn't be read as Alt.
-  options = ui.Options { uses_mouse: false, uses_alt: false, drops_stray_enter: true }
+  options = ui.Options { uses_mouse: false, uses_alt: false }
   _ = ui.run_without_undo(options, (edit provider) => {
     with ui.View = edit provider {
       if view.show(title, current.picks, current.state, edit typed) is some(command) {
+        // The Enter that started the program may bounce, and a warning has to be read first.
+        if command is :clear_warning and keyboard.is_early() { return }
+
         perform(edit current, command) catch e { failure = e }
         if command is :quit or failure is not none { ui.quit() }
       }
@@ -128,7 +131,12 @@ fn run(options: Options) {
 
   var current = start(options), failure: Failure? = none
   (_, signal) = terminal.full_screen(grace, screen => with ScreenIo = screen.io() {
-    failure = weave(options.draft.text(), edit current)
+    with EarlyKeys = keyboard.Inbox.new() {
+      failure = tasks.cancel_when(
+        () => with ScreenIo = Keyboard {} { weave(options.draft.text(), edit current) },
+        keyboard.collect_early_keys,
+      )
+    }
   }) catch e {
     fail Failure { message: "can't use the terminal: {e}" }
   }

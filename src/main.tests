@@ -390,6 +390,7 @@ test "a damaged slot costs one pick, and the weaver is told until they press Ent
     press(loom, "", "Pick 12 of 30")
     press(loom, " ", "Pick 13 of 30")
     press(loom, "", "Check the cloth")
+    wait(1s)
     quit(loom, "\rq")
     expect not screen(start_showing("Pick 13 of 30")).contains("Check the cloth")
   })
