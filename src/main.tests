@@ -848,6 +848,21 @@ test "steps, a jump and a quit work in a warning's first second" with scenarios 
   })
 }
 
+test "Backspace counts while the program starts, as do steps after a stray Enter" with scenarios {
+  with_loom(() => {
+    quit(start_runner(), "g10\rq")
+    set_disk_fault(:slow(300ms))
+    loom = start_command(arguments, has_terminal: true)
+    wait(400ms)
+    expect not screen(loom).contains("Pick")
+
+    (keys, pick) = each(("\x7f\x7f\x7f", 7), ("\x7f ", 10), ("\r  ", 12))
+    loom.type_text(keys)
+    wait(10s)
+    expect screen(loom).contains("Pick {pick} of 18")
+  })
+}
+
 type Ending = quit | kill | hang_up | interrupt | power_cut
 type Mishap = nothing | newest_damaged | older_damaged | both_damaged | draft_edited
 

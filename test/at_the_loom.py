@@ -13,6 +13,7 @@ import zlib
 
 PATIENCE = 60
 ROWS, COLUMNS = 24, 120
+RUNNER = "[hem: 1 2] x2 [rose: 3 4 5] x2 tabby(1 2) [@hem]"
 
 
 class Loom:
@@ -106,6 +107,7 @@ def test_kill_lock_and_damage():
     with Loom("scarf") as loom:
         loom.expect("Pick 13 of 60")
         loom.expect("Check the cloth. A save was damaged")
+        time.sleep(2)  # Enter does nothing in a warning's first second.
         loom.type("\x7f\rq")
         assert loom.finish() == 0
 
@@ -173,8 +175,45 @@ def test_large_draft_with_tabby():
         loom.expect("Press 1  tabby")
 
 
+def quit_at(name, pick):
+    with Loom(name) as loom:
+        loom.expect("Which pick")
+        loom.type(f"{pick}\rq")
+        assert loom.finish() == 0
+
+
+def pick_after_early_keys(keys, draft=RUNNER):
+    """Types while a run starts at pick 10. Its draft is a pipe, which holds it up meanwhile."""
+    write_draft("early", draft)
+    quit_at("early", 10)
+    os.remove("early.draft")
+    os.mkfifo("early.draft")
+    with Loom("early") as loom:
+        with open("early.draft", "w") as pipe:
+            loom.type(keys)
+            time.sleep(0.05)  # The terminal takes its keys a moment after they're written.
+            pipe.write(draft)
+        loom.expect("q: quit")
+        loom.type("q")
+        assert loom.finish() == 0
+
+    pick = sound_slots("early")[0][1] + 1
+    os.remove("early.draft")
+    os.remove("early.bookmark")
+    return pick
+
+
+def test_keys_while_it_starts():
+    """A simulated terminal has no line mode, in which Backspace rubs out the key before it."""
+    assert pick_after_early_keys("\x7f\x7f\x7f") == 7
+    assert pick_after_early_keys("\x7f ") == 10
+    assert pick_after_early_keys("\r  ") == 12
+    assert pick_after_early_keys("\x7f", "1 2 3 4 " * 250_000) == 9
+
+
 test_kill_lock_and_damage()
 test_large_draft()
 test_going_across_the_longest_draft()
 test_short_draft_of_many_picks()
 test_large_draft_with_tabby()
+test_keys_while_it_starts()
