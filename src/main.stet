@@ -124,6 +124,10 @@ fn weave(title: Str, edit current: Session) -> Failure? {
 }
 
 fn run(options: Options) {
+  // The terminal passes keys on unchanged before anything is done that can be slow.
+  claim before start(_) { Terminal.set_input_mode(:raw) returned :done(_) }
+  claim never uses files except [start, weave]
+
   // This comes first, so that a run which can't show anything leaves the bookmark alone.
   if not (Terminal.is_terminal(:input) and Terminal.is_terminal(:output)) {
     fail Failure { message: "this needs a terminal" }

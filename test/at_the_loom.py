@@ -211,9 +211,22 @@ def test_keys_while_it_starts():
     assert pick_after_early_keys("\x7f", "1 2 3 4 " * 250_000) == 9
 
 
+def test_no_key_disturbs_the_steps_around_it_while_it_starts():
+    steps = {" ": 1, "\x1b[C": 1, "\x1b[B": 1, "\x1b[6~": 1}
+    steps |= {"\x7f": -1, "\x08": -1, "\x1b[D": -1, "\x1b[A": -1, "\x1b[5~": -1}
+
+    # Line mode has uses for many control keys. Only Ctrl-C and Ctrl-Z stop the program.
+    others = {chr(code): 0 for code in range(32) if chr(code) not in "\x03\x1a"}
+    for key, step in (others | steps).items():
+        assert pick_after_early_keys(f" {key} ") == 12 + step, repr(key)
+
+    assert pick_after_early_keys("g1\x1bg15\x7f6\r ") == 17
+
+
 test_kill_lock_and_damage()
 test_large_draft()
 test_going_across_the_longest_draft()
 test_short_draft_of_many_picks()
 test_large_draft_with_tabby()
 test_keys_while_it_starts()
+test_no_key_disturbs_the_steps_around_it_while_it_starts()
