@@ -36,7 +36,8 @@ None.
 - A slot that the disk can't read counts as damaged, and not as overwritten.
 - Ctrl-H counts as Backspace, since some terminals send it for that key.
 - Alt with a key counts as Esc and then that key, if the terminal sends it that way.
-- A key that's held down repeats, and each repeat is a step. So is a stepping key that's pressed while the program starts, before its screen appears.
+- A key that's held down repeats, and each repeat is a step.
+- A key that's pressed while the program starts waits for the screen, and then has its usual meaning. That includes Ctrl-C, Ctrl-Z and the Enter that answers a question.
 - A draft is UTF-8 text, whose lines end in LF, CR LF or CR.
 - `[@rose]` holds what's inside the brackets of the latest repeat named rose to have closed before it in the text, without what followed that `]`. Reusing a repeat doesn't close the repeats inside it again.
 - A reuse's name runs to the `]`, is trimmed, and must match exactly. `[@a: 1 2]` is a repeat named `@a`, and a repeat with no name can't be reused.

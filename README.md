@@ -57,7 +57,7 @@ It's a file of two slots, each in its own block of 4,096 bytes, with a counter a
 
 ## What's proved
 The numbers are those of the rules in NOTES.md. These gaps are shared:
-- The proofs are about the place that the program holds, and the commands that it's given. Reading your keys and drawing the screen are only tested. Keys can be lost as the program starts or while a save is slow (see REVIEWS.md). On a slow disk, the screen can also be several picks behind what's saved.
+- The proofs are about the place that the program holds, and the commands that it's given. Reading your keys and drawing the screen are only tested. On a slow disk, the screen can be several picks behind what's saved.
 - They suppose that nothing else writes to the bookmark during a run. The program looks for that before each save.
 - No proof says that a file call succeeds, so it's the tests that show that a good draft and bookmark are accepted.
 
@@ -98,6 +98,8 @@ Indexes and arithmetic that the compiler couldn't prove safe are checked as the 
 
 ## Limits
 - All of it relies on a disk that has really kept what it says it has flushed.
+- Keys count from the moment that the program takes the keyboard, which is before it opens the draft or the bookmark. While Linux is still loading it, a Backspace is lost, and rubs out the key before it, and an Enter is ignored. That's usually a few milliseconds, but longer if the program itself is on a slow disk.
+- Terminals send the arrows as Esc followed by `[` or `O`. So if you type one of those pairs yourself while the program is starting or saving, it's lost, and so can the next few keys be.
 - The Enter that starts the program can't clear a warning by bouncing. But if you hold it for longer than the warning's first second on the screen, it may.
 - A tap counts once the screen has moved. If the disk stalls and you weave on, a power cut loses every tap that was still waiting.
 - A jump counts once the screen has moved, too. If the power or the disk fails before then, the next run may resume at either end of it, however far apart they are. You're told to check the cloth, though the warning still says "a pick or two".

@@ -8,6 +8,7 @@ import screen_io { ScreenIo }
 import system
 import tasks
 import terminal
+import unix
 import extra/term_ui as ui
 import ./bookmark { Bookmark }
 import ./draft { Sequence }
@@ -123,6 +124,16 @@ fn weave(title: Str, edit current: Session) -> Failure? {
   failure
 }
 
+// In the terminal's usual mode, Backspace rubs out the key before it, and neither reaches us.
+unique type RawKeys { usual: unix.InputMode } cleanup Terminal.set_input_mode(usual)
+
+fn RawKeys.new() -> RawKeys {
+  match Terminal.set_input_mode(:raw) {
+    :done(usual) => RawKeys { usual }
+    :failed(cause) => fail Failure { message: "can't use the terminal: {cause}" }
+  }
+}
+
 fn run(options: Options) {
   // The terminal passes keys on unchanged before anything is done that can be slow.
   claim before start(_) { Terminal.set_input_mode(:raw) returned :done(_) }
@@ -133,6 +144,7 @@ fn run(options: Options) {
     fail Failure { message: "this needs a terminal" }
   }
 
+  _raw_keys = RawKeys.new()
   var current = start(options), failure: Failure? = none
   (_, signal) = terminal.full_screen(grace, screen => with ScreenIo = screen.io() {
     with EarlyKeys = keyboard.Inbox.new() {
