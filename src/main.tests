@@ -863,6 +863,19 @@ test "Backspace counts while the program starts, as do steps after a stray Enter
   })
 }
 
+test "picks that a forgotten bracket would turn into a name are refused" with scenarios {
+  with_loom(() => {
+    for text in ["[1 2 3 4 rose: 5 6] x2", "[1+3 2+4 x2 hem: 5]", "[1 2 3: 4]"] {
+      write_file("scarf.draft", text)
+      expect_refusal(
+        arguments,
+        "scarf.draft, line 1, column 2: a name can't begin with two picks. Is a [ missing?",
+      )
+      expect read_file("scarf.bookmark") is none
+    }
+  })
+}
+
 type Ending = quit | kill | hang_up | interrupt | power_cut
 type Mishap = nothing | newest_damaged | older_damaged | both_damaged | draft_edited
 

@@ -39,6 +39,12 @@ test "a colon further on doesn't turn picks into a name" {
   expect mistake("[1 2\nrose: 3]") == "2:1 expected a treadle's number"
 }
 
+test "a name may have numbers in it" {
+  for name in ["4 shaft twill", "2/2 twill", "7", "block 1 2"] {
+    expect woven("[{name}: 1 2]") == "1 2"
+  }
+}
+
 test "a mistake is reported where it is" {
   expect mistake("# nothing") == "1:10 the draft has no picks"
   expect mistake("1\n [2 [3]") == "2:2 this [ has no ] after it"
