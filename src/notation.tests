@@ -45,6 +45,36 @@ test "a name may have numbers in it" {
   }
 }
 
+table Word   | text: Str              | is_pick: Bool {
+  nothing    | ""                     | false
+  digit      | "1"                    | true
+  zeros      | "00"                   | true
+  huge       | "99999999999999999999" | true
+  pair       | "1+3"                  | true
+  triple     | "12+3+12"              | true
+  plus       | "+"                    | false
+  plus_first | "+1"                   | false
+  plus_last  | "1+"                   | false
+  two_pluses | "1++3"                 | false
+  negative   | "-1"                   | false
+  fraction   | "2/2"                  | false
+  counted    | "2x2"                  | false
+  letters    | "rose"                 | false
+  not_ascii  | "٣"                    | false
+}
+
+test "a name is refused, where it begins, just if its first two words are picks" {
+  (first, second) = (each(Word.all), each(Word.all))
+  name = first.text + each(" ", "\t", "  ") + second.text + each("", " ", " rose 5 6")
+  (lead, place) = each(("[", "1:2"), ("[ # hem\n  ", "2:3"))
+  expect reading("{lead}{name}: 7 8]")
+    == if first.is_pick and second.is_pick {
+      "{place} a name can't begin with two picks. Is a [ missing?"
+    } else {
+      "7 8"
+    }
+}
+
 test "a mistake is reported where it is" {
   expect mistake("# nothing") == "1:10 the draft has no picks"
   expect mistake("1\n [2 [3]") == "2:2 this [ has no ] after it"
