@@ -11,7 +11,7 @@ None.
 5. If both slots are damaged or my draft has changed, I'm asked for my place, and nothing is written until I answer.
 6. A second copy of the program can't move my bookmark.
 7. Along an unbroken stretch of tabby, the same turn never comes twice running.
-8. Every draft that was accepted before reuse, reversal and tabby keeps its picks, and its bookmark resumes as before.
+8. Every draft that was accepted before reuse, reversal and tabby keeps its picks, and its bookmark resumes as before. The one exception is a draft with a name that begins with two picks, which is refused.
 9. When I go to a pick, I land on the one whose number I typed, with the same treadles, repeat lines and chart as if I had stepped there.
 10. Once `g` has opened its question, my place doesn't move until I press Enter on a pick that's in the draft.
 11. If my bookmark was removed, replaced or overwritten since its last save, my next step, jump or quit tells me so and names my place.

@@ -38,6 +38,8 @@ If a save was damaged or the last run was cut short, it resumes from the newest 
 | `[3 4 5] tabby(1 2)` | A tabby pick before each pick, on 1 and 2 in turn. They may have notes |
 | `# …` | A comment, to the end of the line |
 
+A name can't begin with two picks, since that usually means a forgotten bracket, as in `[1 2 3 4 rose: 5 6]`. It's refused if each of its first two words is digits, or groups of digits joined by `+`. Names such as `4 shaft twill`, `7` and `block 1 2` are fine.
+
 A repeat's count, `reversed` and `tabby(…)` may come in any order, once each. Here's an overshot runner, with its tabby on treadles 1 and 2:
 
     [hem: 1 2] x4
@@ -65,7 +67,7 @@ The numbers are those of the rules in NOTES.md. These gaps are shared:
 
 **Tabby takes turns (7).** A tabby pick is always followed by a pick that isn't one, and the pick after that never has the same turn. Each tabby is checked as it's read, and is refused if its two picks press the same treadles. Where two different tabbies meet, the same treadle can still come twice running, as in `[3] tabby(1 2) [4] tabby(2 1)`.
 
-**Older drafts (8).** A draft with no tabby gains no picks. That an older draft's text reads as it did, and its bookmark resumes, is only tested.
+**Older drafts (8).** A draft with no tabby gains no picks. That an older draft's text reads as it did, and its bookmark resumes, is only tested. One with a name that begins with two picks is refused.
 
 **One pick at most, and a warning (2, 3).**
 - A slot reads back as it was written, and counts as sound only if its checksum matches. The slots share no block.
@@ -100,6 +102,7 @@ Indexes and arithmetic that the compiler couldn't prove safe are checked as the 
 - All of it relies on a disk that has really kept what it says it has flushed.
 - Keys count from the moment that the program takes the keyboard, which is before it opens the draft or the bookmark. While Linux is still loading it, a Backspace is lost, and rubs out the key before it, and an Enter is ignored. That's usually a few milliseconds, but longer if the program itself is on a slow disk.
 - Terminals send the arrows as Esc followed by `[` or `O`. So if you type one of those pairs yourself while the program is starting or saving, it's lost, and so can the next few keys be.
+- A forgotten bracket is noticed only if it makes a name whose first two words are picks. In `[1 rose: 5]`, `[1 x2 rose: 5]` and `[1 + 3 rose: 5]`, all that's before the colon is a name, and isn't woven.
 - The Enter that starts the program can't clear a warning by bouncing. But if you hold it for longer than the warning's first second on the screen, it may.
 - A tap counts once the screen has moved. If the disk stalls and you weave on, a power cut loses every tap that was still waiting.
 - A jump counts once the screen has moved, too. If the power or the disk fails before then, the next run may resume at either end of it, however far apart they are. You're told to check the cloth, though the warning still says "a pick or two".

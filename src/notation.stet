@@ -103,11 +103,20 @@ fn close_repeat(edit input: Scanner, start: Size) {
 fn parse_name(edit input: Scanner) -> Text? {
   var ahead = input
   _ = ahead.skip_to_token()
+  start = ahead.offset()
   name = ahead.eat_until_one_of(name_endings)
   if not ahead.eat(":") { return none }
 
+  if name.words().list() is [first, second, ..] and is_treadling(first) and is_treadling(second) {
+    fail input.error_at(start, "a name can't begin with two picks. Is a [ missing?")
+  }
+
   input = ahead
   name.trim()
+}
+
+fn is_treadling(word: Str) -> Bool {
+  word.split('+').all(group => not group.is_empty() and group.bytes.all(byte => byte.is_digit()))
 }
 
 // Reads what follows a repeat's closing bracket. It stops at the end of the last word, so that a
