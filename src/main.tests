@@ -876,6 +876,28 @@ test "picks that a forgotten bracket would turn into a name are refused" with sc
   })
 }
 
+test "the warning after a kill in a jump allows for the whole gap" with scenarios {
+  with_loom(() => {
+    write_file("scarf.draft", "[1 2 3 4] x100")
+    loom = start_showing("Nothing is saved")
+    press(loom, "3\r", "Pick 3 of 400")
+    set_disk_fault(:slow(600ms))
+    tap(loom, "g300\r")
+    loom.signal(:kill)
+    expect loom.wait_for_exit(1s) is not none
+
+    set_disk_fault(:ok)
+    expect screen(start_showing("Pick 300 of 400"))
+      .words()
+      .list()
+      .join(" ")
+      .contains(
+        "Check the cloth. An earlier run was cut short, so the bookmark may be a pick or two off, "
+          + "or more after a jump or a slow save."
+      )
+  })
+}
+
 type Ending = quit | kill | hang_up | interrupt | power_cut
 type Mishap = nothing | newest_damaged | older_damaged | both_damaged | draft_edited
 
