@@ -88,7 +88,8 @@ fn any_warning() -> (Doubt, Text) {
     (Doubt.cut_short, "An earlier run was cut short"),
   )
 
-  (doubt, "Check the cloth. {cause}, so the bookmark may be a pick or two off.")
+  gap = "a pick or two off, or more after a jump or a slow save"
+  (doubt, "Check the cloth. {cause}, so the bookmark may be {gap}.")
 }
 
 test "a warning is shown at every place, even the end, and only when there's doubt" {
