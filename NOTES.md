@@ -51,6 +51,6 @@ None.
 - A draft is refused if it has over 2^56 picks or repeats over 100 deep, once reuse and tabby are counted in. A pick's own count, as in `7 x2`, adds no depth.
 - A short draft opens and steps at once, in little memory, however many picks it makes.
 - The draft is read once, at startup, so an edit is noticed by the next run.
-- On a narrow screen, treadles go on to the next line after a plus, and any other line that's cut ends in an ellipsis. It takes five rows to show a warning and the treadles together.
+- On a narrow screen, treadles go on to the next line after a plus, and any other line that's cut ends in an ellipsis. It takes four rows to show a warning and the treadles together.
 - A step past the last pick shows "Finished", and can be undone.
 - It needs a terminal. It exits with 0 after a quit, 2 for a wrong command line, and 1 for any other failure.

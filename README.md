@@ -105,5 +105,5 @@ Indexes and arithmetic that the compiler couldn't prove safe are checked as the 
 - A forgotten bracket is noticed only if it makes a name whose first two words are picks. In `[1 rose: 5]`, `[1 x2 rose: 5]` and `[1 + 3 rose: 5]`, all that's before the colon is a name, and isn't woven.
 - The Enter that starts the program can't clear a warning by bouncing. But if you hold it for longer than the warning's first second on the screen, it may.
 - A tap counts once the screen has moved. If the disk stalls and you weave on, a power cut loses every tap that was still waiting.
-- A jump counts once the screen has moved, too. If the power or the disk fails before then, the next run may resume at either end of it, however far apart they are. You're told to check the cloth, though the warning still says "a pick or two".
+- A jump counts once the screen has moved, too. If the power or the disk fails before then, the next run may resume at either end of it, however far apart they are. You're told to check the cloth.
 - A disk that fails can cost two picks: the step that it failed to save, and one more. Linux goes on serving a save whose flush failed, so the program blanks that slot. If it's killed first, or the disk refuses that too, the next run takes the save for a real one, and the second pick is lost if that run's first save is torn or fails. A bookmark that was cut down to one slot, and fails a flush as it grows back, can do the same. You're still told to check the cloth, and that's why a warning says "a pick or two".

@@ -80,6 +80,7 @@ fn draw_asking(title: Str, picks: Sequence, question: Question, typed: Str) {
     explanation(question, picks),
     style: if question is :no_bookmark { strong } else { alarm },
   )
+  draw_gap(if question is :draft_changed(position) { position.doubt } else { none })
   draw_question(picks, typed)
   ui.spacer()
   ui.label("Enter: start there   q: quit", style: faint)
@@ -91,14 +92,19 @@ fn draw_choosing(title: Str, picks: Sequence, position: Position, typed: Str) {
     ui.label(title, style: faint)
     ui.text("You're at {describe_place(picks, position.woven)}.", style: strong)
     if position.doubt is some(doubt) { ui.text(warning(doubt), style: alarm) }
+    draw_gap(position.doubt)
     draw_question(picks, typed)
   })
 
   ui.label("Enter: go there   Esc: stay   q: quit", style: faint)
 }
 
+// A warning takes the place of this blank row, so that it fits on a small screen.
+fn draw_gap(doubt: Doubt?) {
+  if doubt is none { ui.label("") }
+}
+
 fn draw_question(picks: Sequence, typed: Str) {
-  ui.label("")
   ui.text("Which pick will you weave next, from 1 to {picks.size}?")
   ui.label("> {typed}_", style: strong)
   ui.label("")
@@ -140,7 +146,8 @@ fn warning(doubt: Doubt) -> Text {
     :cut_short => "An earlier run was cut short"
   }
 
-  "Check the cloth. {cause}, so the bookmark may be a pick or two off."
+  how_far = "a pick or two off, or more after a jump or a slow save"
+  "Check the cloth. {cause}, so the bookmark may be {how_far}."
 }
 
 fn draw_weaving(title: Str, picks: Sequence, position: Position) {
@@ -160,7 +167,7 @@ fn draw_weaving(title: Str, picks: Sequence, position: Position) {
     )
   }
 
-  ui.label("")
+  draw_gap(position.doubt)
   if is_finished {
     ui.text("The whole draft is woven: {picks.size.with_noun("pick", "picks")}.", style: strong)
   } else {
