@@ -19,10 +19,10 @@ RUNNER = "[hem: 1 2] x2 [rose: 3 4 5] x2 tabby(1 2) [@hem]"
 class Loom:
     """One copy of the program, on a terminal of its own."""
 
-    def __init__(self, name):
+    def __init__(self, name, under=()):
         self.keyboard, terminal = pty.openpty()
         fcntl.ioctl(terminal, termios.TIOCSWINSZ, struct.pack("4H", ROWS, COLUMNS, 0, 0))
-        command = [os.environ["PROGRAM"], f"{name}.draft", f"{name}.bookmark"]
+        command = [*under, os.environ["PROGRAM"], f"{name}.draft", f"{name}.bookmark"]
         self.process = subprocess.Popen(command, stdin=terminal, stdout=terminal, stderr=terminal)
         os.close(terminal)
         self.output = b""
@@ -223,10 +223,11 @@ def test_no_key_disturbs_the_steps_around_it_while_it_starts():
     assert pick_after_early_keys("g1\x1bg15\x7f6\r ") == 17
 
 
-test_kill_lock_and_damage()
-test_large_draft()
-test_going_across_the_longest_draft()
-test_short_draft_of_many_picks()
-test_large_draft_with_tabby()
-test_keys_while_it_starts()
-test_no_key_disturbs_the_steps_around_it_while_it_starts()
+if __name__ == "__main__":
+    test_kill_lock_and_damage()
+    test_large_draft()
+    test_going_across_the_longest_draft()
+    test_short_draft_of_many_picks()
+    test_large_draft_with_tabby()
+    test_keys_while_it_starts()
+    test_no_key_disturbs_the_steps_around_it_while_it_starts()
