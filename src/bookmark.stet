@@ -32,6 +32,8 @@ pub fn Bookmark.open(path: Path) -> Bookmark {
   claim before io.File.sync(_) { io.File.lock returned _ }
   claim before io.File.read_exact(_, _, _) { io.File.sync returned _ }
 
+  claim after io.File.sync(unflushed) failed _ { Disk.close(unflushed.handle) called }
+
   // It changes no byte of the file, and keeps the lock.
   claim never uses files except [files.read, io.open_to_write, io.File.lock, io.File.sync]
 
@@ -126,6 +128,8 @@ pub fn Bookmark.save(edit self, mark: Mark) {
   claim if succeeds {
     after io.File.write_at(_, _, _) returned _ { io.File.sync returned _ }
   }
+
+  claim after io.File.sync(unflushed) failed _ { Disk.close(unflushed.handle) called }
 
   @check_unchanged()
   if @slots.newest() is none { @contents = lay_out(@file) }
