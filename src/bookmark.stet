@@ -32,7 +32,11 @@ pub fn Bookmark.open(path: Path) -> Bookmark {
   claim before io.File.sync(_) { io.File.lock returned _ }
   claim before io.File.read_exact(_, _, _) { io.File.sync returned _ }
 
+  // A handle whose flush fails is closed. That ends the lock, so only a failure may do it.
   claim after io.File.sync(unflushed) failed _ { Disk.close(unflushed.handle) called }
+  claim if succeeds {
+    after io.File.lock(_, _, _) returned _ { Disk.close never called }
+  }
 
   // It changes no byte of the file, and keeps the lock.
   claim never uses files except [files.read, io.open_to_write, io.File.lock, io.File.sync]
@@ -49,7 +53,7 @@ pub fn Bookmark.open(path: Path) -> Bookmark {
 
   // A run that was killed may have left its last save in memory only. That has to reach the disk
   // before the save behind it is overwritten.
-  file.sync()
+  closing_on_failure(file, () => file.sync())
 
   contents = read_contents(file)
   slots = Slots { first: contents.save_in(:first), second: contents.save_in(:second) }
@@ -129,21 +133,32 @@ pub fn Bookmark.save(edit self, mark: Mark) {
     after io.File.write_at(_, _, _) returned _ { io.File.sync returned _ }
   }
 
+  // A handle whose flush fails is closed. That ends the lock, so only a failure may do it.
   claim after io.File.sync(unflushed) failed _ { Disk.close(unflushed.handle) called }
+  claim if succeeds { Disk.close never called }
+  claim before io.File.write_at(_, _, _) { Disk.close never called }
 
   @check_unchanged()
-  if @slots.newest() is none { @contents = lay_out(@file) }
+  if @slots.newest() is none { @contents = closing_on_failure(@file, () => lay_out(@file)) }
 
   slot = @slots.older()
   save = @slots.next_save(mark)
   encoded = encode(save)
-  write_slot(@file, slot, encoded) catch e {
+  closing_on_failure(@file, () => write_slot(@file, slot, encoded) catch e {
     @retract(slot) catch _ {}  // The first failure is the one to report.
     fail e
-  }
+  })
 
   @contents.put(slot, encoded)
   @slots = @slots.holding(slot, save)
+}
+
+// If a file is just dropped after a failed flush, Stet prints advice that's meant for programmers.
+fn closing_on_failure<R: Owned>(file: io.File, work: fn() -> R fails io.Error) -> R {
+  work() catch e {
+    _ = Disk.close(file.handle)
+    fail e
+  }
 }
 
 fn write_slot(file: io.File, slot: Slot, block: [u8]) {
@@ -166,5 +181,7 @@ fn lay_out(file: io.File) -> Contents {
 // because the first refuses all writes by then.
 fn Bookmark.retract(self, slot: Slot) {
   again = io.open_to_write(@path, create: false)
-  if again.stat().is_same_file(@file.stat()) { write_slot(again, slot, blank_block()) }
+  if again.stat().is_same_file(@file.stat()) {
+    closing_on_failure(again, () => write_slot(again, slot, blank_block()))
+  }
 }
