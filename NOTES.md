@@ -25,12 +25,13 @@ None.
 - Any change to the draft's bytes, even in a comment, makes it a changed draft.
 - A missing bookmark brings the question, since it may be a lost one or a mistyped name.
 - A warning stays on the screen through steps, `g`'s question and a jump, so the weaver can move to match the cloth. The Enter that answers that question doesn't clear it. If they quit without clearing it, the next run warns again.
+- A warning's first second starts when the screen is first painted, and an Enter goes by when it was pressed. But if a stalled read or write holds up the whole program past that second, an Enter that's pressed meanwhile is ignored too.
 - Closing the terminal, or any signal that ends the program, counts as a run that was cut short. A step's save gets five seconds to finish first after a hangup, an interrupt or a request to terminate.
 - The question has no default answer, and the stepping keys can't answer it.
 - `g` asks the same question while weaving or at "Finished", under "You're at pick 3." or "You're at the end of the draft.", with nothing typed. It takes digits, Backspace, Enter, Esc, q and Ctrl-C, and ignores other keys. Esc goes back to the pick that the weaver was on, and a quit there is an ordinary quit at that pick.
 - `g` and Esc do nothing in the question that starts a run, and digits and Esc do nothing while weaving.
 - The question about a changed draft names the pick that came next in the old one. If the new draft has no such pick, it says how many were woven.
-- If a save fails, or the bookmark is removed, replaced or overwritten during a run, the step isn't shown. The program stops, and names the last place that it showed, if there was one. If just the second save of a jump fails, it names the new place too, since the next run resumes there.
+- If a save fails, or the bookmark is removed, replaced or overwritten during a run, the step isn't shown. The program stops, and names the last place that it saved, if there was one. If just the second save of a jump fails, it names the new place too, since the next run resumes there.
 - A step that the draft has no room for, and a quit under a warning, save nothing, but stop in the same way if the bookmark is lost. A quit from the question that starts a run has no place to name, and doesn't.
 - A bookmark counts as overwritten if its size, or any byte of either slot's block, has changed. Nothing more is written to it.
 - A slot that the disk can't read counts as damaged, and not as overwritten.

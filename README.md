@@ -16,6 +16,8 @@ The bookmark can be anywhere, but its name has to end in `.bookmark`. The first 
 
 If a save was damaged or the last run was cut short, it resumes from the newest sound save and tells you to check the cloth. If both saves are damaged or the draft has changed, it asks for your place. To start over or jump far, press `g`. A warning stays through a jump, until you press Enter again.
 
+If the bookmark is removed, replaced or overwritten while you weave, your next step, jump or quit writes nothing, names your place and ends the run.
+
 ## Writing a draft
     # A rosepath scarf on four shafts.
     [hem: 1+3 2+4] x6
@@ -87,13 +89,16 @@ The two proofs about power cuts suppose that a cut touches only the slot that's 
 
 **The lock (6).** The slots are read only after an exclusive lock has been taken on the bookmark. That the lock keeps a second copy out is only tested.
 
+**A lost bookmark (11).** Once you have a place, no step, jump or quit succeeds unless a check of the bookmark has passed, even if it has nothing to save. Each save makes that check before it writes. That the check notices a change is only tested.
+
 ## What's only tested
 - That the checksum notices a torn slot, and the fingerprint a changed draft, even one of the same length. Random damage would get past the checksum about once in four billion times.
 - The notation and the screen. Generated drafts are followed from their text to the treadles, the large digits, the repeats and the chart. Drafts with reuse, reversal and tabby are generated too, and compared with a slow model from their text to each pick, turn and repeat. How those look on the screen is tested by examples. Each digit is compared with a picture, and each warning and question with its words. At every width from 10 columns to 99, a number is shown whole or is marked as cut.
-- Every key, and that the screen is painted only after the save.
-- The places that are named when a save fails.
+- Every key, and that the screen is painted only after the save. Generated keys are compared with a plain model on quick disks and slow ones, and keys that are pressed during the start are tried on the built program.
+- That Enter clears a warning only if it's pressed after the first second, even when it waits on a slow save.
+- The places that are named when a save fails. Where strace can run, test/failing_flush.py checks that nothing else is printed.
 - That flushes which keep failing, run after run, leave the disk within a pick of the last place shown.
-- A power cut while an answer is saved, blanking a slot after a failed flush, and stopping when the bookmark is removed or another file is renamed over it.
+- A power cut while an answer is saved, blanking a slot after a failed flush, and stopping when the bookmark is removed, replaced or overwritten.
 - The whole program under kills, signals, power cuts, torn writes, a failing disk and second copies. Those run on a simulated machine, and test/at_the_loom.py kills the built program and damages its file. No real power cut was tried.
 
 Indexes and arithmetic that the compiler couldn't prove safe are checked as the program runs. If such a check failed, the run would end as one that was cut short.
@@ -104,6 +109,7 @@ Indexes and arithmetic that the compiler couldn't prove safe are checked as the 
 - Terminals send the arrows as Esc followed by `[` or `O`. So if you type one of those pairs yourself while the program is starting or saving, it's lost, and so can the next few keys be.
 - A forgotten bracket is noticed only if it makes a name whose first two words are picks. In `[1 rose: 5]`, `[1 x2 rose: 5]` and `[1 + 3 rose: 5]`, all that's before the colon is a name, and isn't woven.
 - The Enter that starts the program can't clear a warning by bouncing. But if you hold it for longer than the warning's first second on the screen, it may.
+- An overwritten bookmark is noticed by its size and the bytes of both slots, apart from a slot that the disk can't read. If the run is cut short before your next step, jump or quit, or the copy lands in the instant between that check and the write, the next run may resume from the other bookmark.
 - A tap counts once the screen has moved. If the disk stalls and you weave on, a power cut loses every tap that was still waiting.
 - A jump counts once the screen has moved, too. If the power or the disk fails before then, the next run may resume at either end of it, however far apart they are. You're told to check the cloth.
 - A disk that fails can cost two picks: the step that it failed to save, and one more. Linux goes on serving a save whose flush failed, so the program blanks that slot. If it's killed first, or the disk refuses that too, the next run takes the save for a real one, and the second pick is lost if that run's first save is torn or fails. A bookmark that was cut down to one slot, and fails a flush as it grows back, can do the same. You're still told to check the cloth, and that's why a warning says "a pick or two".
