@@ -48,26 +48,6 @@ fn expect_refusal(words: Str, message: Str) {
   expect outcome.exit_code == 1 and (outcome.stdout + outcome.stderr).trim() == "loom: {message}"
 }
 
-test "weave, unweave, quit and resume" with scenarios {
-  with_loom(() => {
-    loom = start_at(1)
-    press(loom, "     ", "Pick 6 of 30")
-    press(loom, "", "3+4  red")
-    press(loom, "\x7f", "rose: round 2 of 10, pick 2 of 3")
-    quit(loom, each("q", "\x03", "q  "))
-    expect not screen(start_showing("Pick 5 of 30")).contains("Check the cloth")
-  })
-}
-
-test "the end of the draft can be unwoven" with scenarios {
-  with_loom(() => {
-    loom = start_at(30)
-    press(loom, "  ", "Finished")
-    quit(loom)
-    press(start_showing("Finished"), "\x1b[D", "Pick 30 of 30")
-  })
-}
-
 test "a finished draft that's edited isn't said to have had another pick" with scenarios {
   with_loom(() => {
     quit(start_at(30), " q")
@@ -222,23 +202,6 @@ test "it refuses what it can't use, and writes nothing" with scenarios {
   })
 }
 
-test "a tabby pick can be the answer, takes one step, and is resumed after a kill" with scenarios {
-  with_loom(() => {
-    write_file("scarf.draft", "[3 4 5] x2 tabby(1 2)")
-    loom = start_showing("Nothing is saved")
-    for (keys, pick, treadles) in [("7\r", 7, "2  tabby"), (" ", 8, "3"), ("\x7f", 7, "2  tabby")] {
-      press(loom, keys, "Pick {pick} of 12")
-      expect screen(loom).lines().any(line => line.trim() == "Press {treadles}")
-      expect screen(loom).contains("repeat: round 2 of 2, pick 1 of 3")
-    }
-
-    loom.signal(:kill)
-    expect loom.wait_for_exit(1s) is not none
-    resumed = screen(start_showing("Pick 7 of 12"))
-    expect resumed.contains("Press 2  tabby") and resumed.contains("Check the cloth")
-  })
-}
-
 test "a mistake in a reuse, a reversal or a tabby makes no bookmark" with scenarios {
   with_loom(() => {
     for (text, column, message) in [
@@ -264,114 +227,6 @@ fn start_runner() -> HostProcess {
   loom = start_showing("Nothing is saved")
   press(loom, "3\r", "Pick 3 of 18")
   loom
-}
-
-// Types the keys, and then looks for whole lines on a screen that has had time to change.
-fn expect_lines(loom: HostProcess, keys: Str, expected: [Str]) {
-  loom.type_text(keys)
-  wait(1s)
-  shown = screen(loom)
-  for wanted in expected { expect shown.lines().any(line => line.trim() == wanted) }
-}
-
-fn go_to(loom: HostProcess, pick: Int) { press(loom, "g{pick}\r", "Pick {pick} of 18") }
-
-test "g goes to the pick that's typed, and the weaver weaves on from there" with scenarios {
-  with_loom(() => {
-    loom = start_runner()
-    question = "Which pick will you weave next, from 1 to 18?"
-    expect_lines(loom, "g", ["You're at pick 3.", question, "> _"])
-    expect_lines(loom, "11", ["That pick is 2  tabby"])
-    press(loom, "\r", "Pick 11 of 18")
-    expect_lines(loom, "", ["Press 2  tabby", "rose: round 2 of 2, pick 1 of 3"])
-    press(loom, " ", "Pick 12 of 18")
-    expect_lines(loom, "", ["Press 3"])
-  })
-}
-
-test "a jump can go ahead or behind, and the next run resumes there" with scenarios {
-  with_loom(() => {
-    loom = start_runner()
-    go_to(loom, 16)
-    go_to(loom, 2)
-    press(loom, "\x7f", "Pick 1 of 18")
-    expect_lines(loom, "", ["Press 1"])
-    go_to(loom, 10)
-    quit(loom)
-
-    resumed = start_showing("Pick 10 of 18")
-    expect_lines(resumed, "", ["Press 5"])
-    expect not screen(resumed).contains("Check the cloth")
-  })
-}
-
-test "the question stays until it's answered with a pick of the draft" with scenarios {
-  with_loom(() => {
-    loom = start_runner()
-    expect_lines(loom, "g\r", ["You're at pick 3.", "> _"])
-    expect_lines(loom, "19\r", ["You're at pick 3.", "> 19_", "The draft has no such pick."])
-    expect_lines(loom, "\x7f\x7f\x7f \x1b[C\x1b[A\x1b[6~g", ["You're at pick 3.", "> _"])
-    press(loom, "6\r", "Pick 6 of 18")
-    expect_lines(loom, "", ["Press 3"])
-  })
-}
-
-test "g works at the end of the draft" with scenarios {
-  with_loom(() => {
-    loom = start_runner()
-    go_to(loom, 18)
-    press(loom, " ", "Finished")
-    expect_lines(loom, "g", ["You're at the end of the draft."])
-    press(loom, "\x1b", "Finished")
-    go_to(loom, 1)
-    expect_lines(loom, "", ["hem: round 1 of 2, pick 1 of 2"])
-  })
-}
-
-test "a jump gives the same screen as stepping there" with scenarios {
-  with_loom(() => {
-    loom = start_runner()
-    go_to(loom, 1)
-    var stepped = List<Text>()
-    for pick in 1..=18 {
-      stepped.push(screen(loom))
-      press(loom, " ", if pick == 18 { "Finished" } else { "Pick {pick + 1} of 18" })
-    }
-
-    // This order visits every pick, from ahead and from behind.
-    for turn in 0..18 {
-      woven = turn * 7 % 18
-      go_to(loom, woven + 1)
-      expect screen(loom) == stepped[woven]
-    }
-  })
-}
-
-test "Esc leaves the question at the same pick, and forgets what was typed" with scenarios {
-  with_loom(() => {
-    loom = start_runner()
-    expect_lines(loom, "g14", ["> 14_"])
-    press(loom, "\x1b", "Pick 3 of 18")
-    expect_lines(loom, "g", ["You're at pick 3.", "> _"])
-    press(loom, "3\r", "Pick 3 of 18")
-  })
-}
-
-test "a quit from the question is at the pick that the weaver was on" with scenarios {
-  with_loom(() => {
-    quit(start_runner(), "g12" + each("q", "\x03"))
-    expect not screen(start_showing("Pick 3 of 18")).contains("Check the cloth")
-  })
-}
-
-test "g and Esc leave the first question as it is" with scenarios {
-  with_loom(() => {
-    write_file("scarf.draft", runner)
-    expect_lines(start_showing("Nothing is saved"), "g\x1b", [
-      "Nothing is saved in this bookmark yet.",
-      "Enter: start there   q: quit",
-    ])
-  })
 }
 
 fn damage(offset: Size) {

@@ -1,0 +1,93 @@
+// Helpers for the tests in this folder, which has a file for each subject. They run the real main
+// on a simulated machine, and read its terminal.
+import extra/tui
+import server/scenarios { HostProcess, becomes_true, read_file, start_command, wait, write_file }
+import ../main
+
+pub const arguments = "scarf.draft scarf.bookmark"
+
+// A draft's text, and its number of picks as counted by hand.
+pub data Draft { text: Text, picks: Int }
+
+pub const scarf = Draft { text: "[rose: 1 2 3+4 \"red\"] x10", picks: 30 }
+pub const runner = Draft { text: "[hem: 1 2] x2 [rose: 3 4 5] x2 tabby(1 2) [@hem]", picks: 18 }
+
+// One run of the program, and the draft that it was started with.
+pub data Loom { process: HostProcess, draft: Draft }
+
+pub fn with_loom(scene: fn()) {
+  scenarios.run(main.main, autostart: false, files: [("scarf.draft", scarf.text)], scene)
+}
+
+// Starting a run
+
+// Makes this the machine's draft, and starts the program without waiting for its screen.
+pub fn Draft.launch(self) -> Loom {
+  if read_file("scarf.draft") != @text { write_file("scarf.draft", @text) }
+  Loom { process: start_command(arguments, has_terminal: true), draft: self }
+}
+
+pub fn Draft.start_showing(self, expected: Str) -> Loom {
+  loom = @launch()
+  loom.press("", expected)
+  loom
+}
+
+// Starts with no bookmark, and answers the question.
+pub fn Draft.start_at(self, pick: Int) -> Loom {
+  loom = @start_showing("Nothing is saved")
+  loom.press("{pick}\r", @heading(pick))
+  loom
+}
+
+// Starts with a bookmark, which has to lead to this pick.
+pub fn Draft.resume_at(self, pick: Int) -> Loom { @start_showing(@heading(pick)) }
+
+// Reading the screen
+
+// The pick after the last stands for the end of the draft.
+pub fn Draft.heading(self, pick: Int) -> Text {
+  if pick == @picks + 1 { "Finished" } else { "Pick {pick} of {@picks}" }
+}
+
+pub fn Loom.screen(self) -> Text {
+  var pane = tui.Pane.new(80, 24, 0)
+  _ = pane.push(@process.terminal_output().bytes)
+  pane.frame(0).text()
+}
+
+pub fn Loom.has_line(self, text: Str) -> Bool { @screen().lines().any(line => line.trim() == text) }
+
+pub fn Loom.is_warning(self) -> Bool { @screen().contains("Check the cloth") }
+
+// Pressing keys
+
+pub fn Loom.type_keys(self, keys: Str) { @process.type_text(keys) }
+
+// Types the keys, and waits for the screen to show the text.
+pub fn Loom.press(self, keys: Str, expected: Str) {
+  @type_keys(keys)
+  _ = becomes_true(1s, () => @screen().contains(expected))
+  expect @screen().contains(expected)
+}
+
+// Types the keys, and then looks for whole lines on a screen that has had time to change.
+pub fn Loom.expect_lines(self, keys: Str, expected: [Str]) {
+  @type_keys(keys)
+  wait(1s)
+  for line in expected { expect @has_line(line) }
+}
+
+pub fn Loom.go_to(self, pick: Int) { @press("g{pick}\r", @draft.heading(pick)) }
+
+// Ending a run
+
+pub fn Loom.quit(self, keys: Str = "q") {
+  @type_keys(keys)
+  expect @process.wait_for_exit(1s) == 0
+}
+
+pub fn Loom.kill(self) {
+  @process.signal(:kill)
+  expect @process.wait_for_exit(1s) is not none
+}
