@@ -1,5 +1,4 @@
 // These tests run the real main on a simulated machine, and read its terminal.
-import codec
 import extra/tui
 import server/scenarios {
   CommandResult, HostProcess, becomes_true, read_file, read_file_bytes, run_command, start_command,
@@ -48,14 +47,6 @@ fn expect_refusal(words: Str, message: Str) {
   expect outcome.exit_code == 1 and (outcome.stdout + outcome.stderr).trim() == "loom: {message}"
 }
 
-test "a finished draft that's edited isn't said to have had another pick" with scenarios {
-  with_loom(() => {
-    quit(start_at(30), " q")
-    write_file("scarf.draft", "{scarf} # edited")
-    _ = start_showing("The draft has changed. In the old one, you had woven 30 picks.")
-  })
-}
-
 test "a save that fails at the end of the draft names the end" with scenarios {
   with_loom(() => {
     loom = start_at(30)
@@ -83,140 +74,6 @@ test "a save that fails names the place that was on the screen, wherever that is
     loom.type_text("\x7f")
     expect loom.wait_for_exit(1s) == 1
     expect loom.terminal_output().contains("The last place saved was {place}.")
-  })
-}
-
-test "a changed draft is asked about, and stray keys don't answer" with scenarios {
-  with_loom(() => {
-    quit(start_at(12))
-    saved = read_file_bytes("scarf.bookmark")
-    write_file("scarf.draft", "5 {scarf}")
-
-    loom = start_showing("The draft has changed. In the old one, pick 12 came next.")
-    press(loom, " \r 32\r", "no such pick")
-    quit(loom)
-    expect read_file_bytes("scarf.bookmark") == saved
-
-    again = start_showing("The draft has changed")
-    press(again, "14\x7f3", "That pick is 3+4  red")
-    press(again, "\r", "Pick 13 of 31")
-  })
-}
-
-test "a draft that's changed after a power cut is asked about, with the warning" with scenarios {
-  with_loom(() => {
-    press(start_at(12), " ", "Pick 13 of 30")
-    power_loss()
-    is_torn = each(false, true)
-    if is_torn { damage(24) }
-    write_file("scarf.draft", "{scarf} # edited")
-
-    // Quitting without an answer doesn't use the warning up.
-    for _ in 0..2 {
-      pick = if is_torn { 12 } else { 13 }
-      quit(start_showing("In the old one, pick {pick} came next. Check the cloth."))
-    }
-  })
-}
-
-test "an edit that keeps the draft's length is asked about" with scenarios {
-  with_loom(() => {
-    original = "1 2 3+4 \"red\" x28 # warp\n"
-    write_file("scarf.draft", original)
-    quit(start_at(12))
-
-    (from, to) = each(
-      ("3+4", "3+1"),
-      ("1 2", "2 1"),
-      ("1 2", "5 2"),
-      ("red", "Red"),
-      ("warp", "wrap"),
-      ("1 2", "1\n2"),
-      ("\n", " "),
-    )
-
-    write_file("scarf.draft", original.replace(from, to))
-    quit(start_showing("The draft has changed"))
-
-    // Only the bytes count, so undoing the edit brings the place back.
-    write_file("scarf.draft", original)
-    expect not screen(start_showing("Pick 12 of 30")).contains("Check the cloth")
-  })
-}
-
-test "an edit during a run changes nothing until the next one" with scenarios {
-  with_loom(() => {
-    loom = start_at(2)
-    write_file("scarf.draft", scarf.replace("3+4", "3+1"))
-    press(loom, " ", "Press 3+4  red")
-    quit(loom)
-    _ = start_showing("The draft has changed. In the old one, pick 3 came next.")
-  })
-}
-
-// Bookmarks outlive a release. The number is the standard check value of xz's CRC-64.
-test "the fingerprint is the CRC-64 of the draft's bytes" with scenarios {
-  with_loom(() => {
-    write_file("scarf.draft", "123456789")
-    press(start_showing("Nothing is saved"), "1\r", "Pick 1 of 1")
-    saved = read_file_bytes("scarf.bookmark") else panic("there's no bookmark")
-    expect saved.le64(16) == 0x995d_c9bb_df19_39fa
-  })
-}
-
-// The program wrote these two slots before it had reuse, reversal or tabby.
-test "an older bookmark resumes, in a draft that has the new words as names" with scenarios {
-  with_loom(() => {
-    var saved = List<u8>()
-    for record in [
-      "4c4f4f4d00000000020000000000000073b2621a4f6e35d40600000000000000ec402370",
-      "4c4f4f4d01000000030000000000000073b2621a4f6e35d40600000000000000d6d8b3f0",
-    ] {
-      saved.extend(codec.from_hex(record) else panic("that isn't hex"))
-      saved.grow_to(saved.size.round_up(4096), 0)
-    }
-
-    write_file("scarf.bookmark", saved)
-    write_file("scarf.draft", `[@a: 1 2] x2 [tabby: 3] [reversed: 4 "tabby" x2]`)
-    resumed = screen(start_showing("Pick 7 of 7"))
-    expect resumed.contains("Press 4  tabby") and resumed.contains("reversed: pick 2 of 2")
-    expect not resumed.contains("Check the cloth")
-  })
-}
-
-test "it refuses what it can't use, and writes nothing" with scenarios {
-  with_loom(() => {
-    write_file("bad.draft", "1 2\n[3 4")
-    write_file("odd.bookmark", scarf)
-    expect_refusal(
-      "bad.draft scarf.bookmark",
-      "bad.draft, line 2, column 1: this [ has no ] after it",
-    )
-    expect_refusal("lost scarf.bookmark", "can't read the draft: \"lost\": no such file or folder")
-    expect_refusal("scarf.draft bad.draft", "the bookmark's name has to end in .bookmark")
-    expect_refusal("scarf.draft a.bookmark.draft", "the bookmark's name has to end in .bookmark")
-    expect_refusal("odd.bookmark ./odd.bookmark", "the bookmark and the draft are the same file")
-    expect run_command(arguments)
-      == CommandResult { exit_code: 1, stderr: "loom: this needs a terminal\n" }
-    expect read_file("scarf.bookmark") is none
-  })
-}
-
-test "a mistake in a reuse, a reversal or a tabby makes no bookmark" with scenarios {
-  with_loom(() => {
-    for (text, column, message) in [
-      ("[a: 1 [@a]]", 7, `no repeat named "a" has closed before this`),
-      ("[a: 1] [@A]", 8, `no repeat named "A" has closed before this`),
-      ("[3] tabby(1)", 5, "a tabby takes two picks, and this has 1"),
-      ("[3] tabby(1 2 4)", 5, "a tabby takes two picks, and this has 3"),
-      ("[3] tabby(1+2 2+1)", 5, "this tabby's two picks press the same treadles"),
-      ("[3 4] reversed x2 reversed", 19, "this repeat has reversed twice"),
-      ("3 x2 tabby(1 2)", 6, "tabby can only follow a repeat's ]"),
-    ] {
-      write_file("scarf.draft", text)
-      expect_refusal(arguments, "scarf.draft, line 1, column {column}: {message}")
-      expect read_file("scarf.bookmark") is none
-    }
   })
 }
 
@@ -437,27 +294,6 @@ test "a jump waits for a slow disk, and a signal lets both of its saves finish" 
     power_loss()
     damage(each(24, 4096 + 24))
     _ = start_showing("Pick 25 of 30")
-  })
-}
-
-test "a wrong command line exits with 2" with scenarios {
-  with_loom(() => {
-    words = each("", "scarf.draft", "{arguments} more", "--fast {arguments}")
-    expect run_command(words, has_terminal: true).exit_code == 2
-    expect read_file("scarf.bookmark") is none
-  })
-}
-
-test "it needs a terminal for both the keys and the screen" with scenarios {
-  with_loom(() => {
-    loom = if each(false, true) {
-      start_command(arguments, piped_input: "12\r".bytes, has_terminal: true)
-    } else {
-      start_command(arguments, has_piped_output: true, has_terminal: true)
-    }
-
-    expect loom.wait_for_exit(1s) == 1
-    expect read_file("scarf.bookmark") is none
   })
 }
 
@@ -715,19 +551,6 @@ test "Backspace counts while the program starts, as do steps after a stray Enter
     loom.type_text(keys)
     wait(10s)
     expect screen(loom).contains("Pick {pick} of 18")
-  })
-}
-
-test "picks that a forgotten bracket would turn into a name are refused" with scenarios {
-  with_loom(() => {
-    for text in ["[1 2 3 4 rose: 5 6] x2", "[1+3 2+4 x2 hem: 5]", "[1 2 3: 4]"] {
-      write_file("scarf.draft", text)
-      expect_refusal(
-        arguments,
-        "scarf.draft, line 1, column 2: a name can't begin with two picks. Is a [ missing?",
-      )
-      expect read_file("scarf.bookmark") is none
-    }
   })
 }
 

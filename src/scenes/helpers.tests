@@ -1,7 +1,10 @@
 // Helpers for the tests in this folder, which has a file for each subject. They run the real main
 // on a simulated machine, and read its terminal.
 import extra/tui
-import server/scenarios { HostProcess, becomes_true, read_file, start_command, wait, write_file }
+import server/scenarios {
+  HostProcess, becomes_true, read_file, read_file_bytes, run_command, start_command, wait,
+  write_file,
+}
 import ../main
 
 pub const arguments = "scarf.draft scarf.bookmark"
@@ -11,6 +14,9 @@ pub data Draft { text: Text, picks: Int }
 
 pub const scarf = Draft { text: "[rose: 1 2 3+4 \"red\"] x10", picks: 30 }
 pub const runner = Draft { text: "[hem: 1 2] x2 [rose: 3 4 5] x2 tabby(1 2) [@hem]", picks: 18 }
+
+// The scarf has the same picks after this edit, but counts as another draft.
+pub const edited_scarf = Draft { ..scarf, text: "{scarf.text} # edited" }
 
 // One run of the program, and the draft that it was started with.
 pub data Loom { process: HostProcess, draft: Draft }
@@ -42,6 +48,12 @@ pub fn Draft.start_at(self, pick: Int) -> Loom {
 
 // Starts with a bookmark, which has to lead to this pick.
 pub fn Draft.resume_at(self, pick: Int) -> Loom { @start_showing(@heading(pick)) }
+
+// Runs the program with these arguments. It has to print just the message, and exit with 1.
+pub fn expect_refusal(words: Str, message: Str) {
+  outcome = run_command(words, has_terminal: true)
+  expect outcome.exit_code == 1 and (outcome.stdout + outcome.stderr).trim() == "loom: {message}"
+}
 
 // Reading the screen
 
@@ -90,4 +102,25 @@ pub fn Loom.quit(self, keys: Str = "q") {
 pub fn Loom.kill(self) {
   @process.signal(:kill)
   expect @process.wait_for_exit(1s) is not none
+}
+
+// The bookmark's file
+
+pub fn bookmark_bytes() -> List<u8> {
+  read_file_bytes("scarf.bookmark") else panic("there's no bookmark")
+}
+
+// Where things are in the file and in a slot, as src/slots.stet lays them out.
+const slot_starts = [0, 4096]
+const counter_at = 8
+const place_at = 24
+
+pub type SlotAge = older | newest
+
+// Flips a bit of the place that a slot holds.
+pub fn damage(slot: SlotAge) {
+  var bytes = bookmark_bytes()
+  by_age = slot_starts.sorted_by(start => bytes.le64(start + counter_at) else panic("no such slot"))
+  bytes[by_age[Int(slot)] + place_at] ^= 1
+  write_file("scarf.bookmark", bytes)
 }
