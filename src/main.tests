@@ -92,58 +92,6 @@ fn damage(offset: Size) {
   write_file("scarf.bookmark", bytes)
 }
 
-test "a damaged slot costs one pick, and the weaver is told until they press Enter" with scenarios {
-  with_loom(() => {
-    press(start_at(12), " ", "Pick 13 of 30")
-    power_loss()
-    damage(24)
-
-    loom = start_showing("Check the cloth. A save was damaged")
-    press(loom, "", "Pick 12 of 30")
-    press(loom, " ", "Pick 13 of 30")
-    press(loom, "", "Check the cloth")
-    wait(1s)
-    quit(loom, "\rq")
-    expect not screen(start_showing("Pick 13 of 30")).contains("Check the cloth")
-  })
-}
-
-test "a warning that isn't cleared before a quit comes back" with scenarios {
-  with_loom(() => {
-    _ = start_at(12)
-    power_loss()
-    quit(start_showing("Check the cloth"), " q")
-    press(start_showing("Check the cloth"), "", "Pick 13 of 30")
-  })
-}
-
-test "the Enter that started the program doesn't clear a warning" with scenarios {
-  with_loom(() => {
-    _ = start_at(12)
-    power_loss()
-    loom = start_command(arguments, has_terminal: true)
-    loom.type_text("\r")
-    wait(1s)
-    press(loom, " ", "Pick 13 of 30")
-    press(loom, "", "Check the cloth")
-  })
-}
-
-test "a stepping key that's pressed before the first screen counts" with scenarios {
-  with_loom(() => {
-    quit(start_at(12))
-    press(start_command(arguments, has_terminal: true), " ", "Pick 13 of 30")
-  })
-}
-
-test "with both slots damaged, it asks" with scenarios {
-  with_loom(() => {
-    quit(start_at(12))
-    for offset in [24, 4096 + 24] { damage(offset) }
-    press(start_showing("Both slots of the bookmark are damaged"), "7\r", "Pick 7 of 30")
-  })
-}
-
 test "a second copy can't move the bookmark, until the first is stopped" with scenarios {
   with_loom(() => {
     first = start_at(12)
@@ -390,189 +338,6 @@ test "a quit under a warning names the place if the bookmark is lost" with scena
     remove_file("scarf.bookmark")
     if each(false, true) { write_file("scarf.bookmark", other) }
     expect_stop_at(loom, "q", "pick 6")
-  })
-}
-
-test "a quit under a warning leaves a sound bookmark as it is" with scenarios {
-  with_loom(() => {
-    loom = start_warned()
-    press(loom, "   ", "Pick 6 of 18")
-    saved = bookmark_bytes()
-    quit(loom)
-    expect bookmark_bytes() == saved
-    expect is_warning(start_showing("Pick 6 of 18"))
-  })
-}
-
-// Presses the keys one at a time, as a person would.
-fn tap(loom: HostProcess, keys: Str) {
-  for key in keys.chars {
-    loom.type_text("{key}")
-    wait(300ms)
-  }
-}
-
-test "Esc and the key after it both count while a save is slow" with scenarios {
-  with_loom(() => {
-    loom = start_runner()
-    set_disk_fault(:slow(2500ms))
-    (keys, pick) = each((" g1\x1bg2\r", 2), (" g14\x1b  ", 6))
-    tap(loom, keys)
-    wait(20s)
-    expect screen(loom).contains("Pick {pick} of 18")
-  })
-}
-
-table Tap   | bytes: Str | step: Int {
-  space     | " "        | 1
-  right     | "\x1b[C"   | 1
-  page_down | "\x1b[6~"  | 1
-  backspace | "\x7f"     | -1
-  ctrl_h    | "\x08"     | -1
-  up        | "\x1bOA"   | -1
-  g         | "g"        | 0
-  one       | "1"        | 0
-  two       | "2"        | 0
-  escape    | "\x1b"     | 0
-  enter     | "\r"       | 0
-}
-
-// Keys that are drawn one by one seldom get through a question, so each turn has a whole one.
-data Turn { before: Tap, answer: (Tap, Tap), is_entered: Bool, after: Tap }
-type Turns = List<Turn> where 1 <= it.size <= 3
-
-fn keys_of(turns: [Turn]) -> List<Tap> {
-  var taps = List<Tap>()
-  for turn in turns {
-    ending = if turn.is_entered { Tap.enter } else { Tap.escape }
-    taps.extend([turn.before, :g, :two, turn.answer.0, turn.answer.1, ending, turn.after])
-  }
-
-  taps
-}
-
-// Where the keys lead from pick 20 of the scarf, by README.md's table. Pick 31 is the end.
-fn heading_after(taps: [Tap]) -> Text {
-  var pick = 20, typed = "", is_choosing = false
-  for key in taps {
-    if not is_choosing {
-      pick = (pick + key.step).clamp(1, 31)
-      (typed, is_choosing) = ("", key is :g)
-      continue
-    }
-
-    match key {
-      :one | :two => typed += key.bytes
-      :backspace | :ctrl_h => _ = typed.pop()
-      :escape => is_choosing = false
-      :enter => if typed.to_int() is some(number) and number <= 30 {
-        (pick, is_choosing) = (number, false)
-      }
-      else => {}
-    }
-  }
-
-  if is_choosing { return "> {typed}_" }
-  if pick == 31 { "Finished" } else { "Pick {pick} of 30" }
-}
-
-fn expect_each_to_count(loom: HostProcess, taps: [Tap]) {
-  for key in taps {
-    loom.type_text(key.bytes)
-    wait(300ms)
-  }
-
-  wait(1m)
-  expect screen(loom).contains(heading_after(taps))
-}
-
-test "each key counts once and in order, however slow the disk is" (turns: Turns) with scenarios {
-  with_loom(() => {
-    loom = start_at(20)
-    set_disk_fault(:slow(each(1ms, 700ms, 2500ms)))
-    expect_each_to_count(loom, [Tap.space] + keys_of(turns))
-  })
-}
-
-test "an Enter that bounces doesn't clear a warning, and a later one does" with scenarios {
-  with_loom(() => {
-    loom = start_warned()
-    wait(100ms)
-    loom.type_text("\r")
-    wait(2s)
-    expect is_warning(loom)
-    quit(loom)
-
-    again = start_showing("Check the cloth")
-    wait(1500ms)
-    quit(again, "\rq")
-    expect not is_warning(start_showing("Pick 3 of 18"))
-  })
-}
-
-test "Enter clears a warning just if it's pressed after the first second" with scenarios {
-  with_loom(() => {
-    // A step on a slow disk keeps the Enter waiting, which mustn't change what it means.
-    loom = start_warned(flush: each(1ms, 2500ms))
-    steps = each(0, 1)
-    loom.type_text(" ".repeat(steps))
-    delay = each(10ms, 500ms, 950ms, 1050ms, 1500ms, 3s)
-    wait(delay)
-    loom.type_text("\r ")
-    wait(10s)
-    expect is_warning(loom) == (delay < 1s)
-    expect screen(loom).contains("Pick {4 + steps} of 18")
-  })
-}
-
-test "steps, a jump and a quit work in a warning's first second" with scenarios {
-  with_loom(() => {
-    loom = start_warned()
-    for (keys, pick) in [(" ", 4), ("\x7f", 3), ("g9\r", 9)] {
-      loom.type_text(keys)
-      wait(100ms)
-      expect screen(loom).contains("Pick {pick} of 18") and is_warning(loom)
-    }
-
-    loom.type_text("q")
-    expect loom.wait_for_exit(100ms) == 0
-  })
-}
-
-test "Backspace counts while the program starts, as do steps after a stray Enter" with scenarios {
-  with_loom(() => {
-    quit(start_runner(), "g10\rq")
-    set_disk_fault(:slow(300ms))
-    loom = start_command(arguments, has_terminal: true)
-    wait(400ms)
-    expect not screen(loom).contains("Pick")
-
-    (keys, pick) = each(("\x7f\x7f\x7f", 7), ("\x7f ", 10), ("\r  ", 12))
-    loom.type_text(keys)
-    wait(10s)
-    expect screen(loom).contains("Pick {pick} of 18")
-  })
-}
-
-test "the warning after a kill in a jump allows for the whole gap" with scenarios {
-  with_loom(() => {
-    write_file("scarf.draft", "[1 2 3 4] x100")
-    loom = start_showing("Nothing is saved")
-    press(loom, "3\r", "Pick 3 of 400")
-    set_disk_fault(:slow(600ms))
-    tap(loom, "g300\r")
-    loom.signal(:kill)
-    expect loom.wait_for_exit(1s) is not none
-
-    set_disk_fault(:ok)
-    expect screen(start_showing("Pick 300 of 400"))
-      .words()
-      .list()
-      .join(" ")
-      .contains(
-        "Check the cloth. An earlier run was cut short, so the bookmark may be a pick or two off, "
-          + "or more after a jump or a slow save."
-      )
   })
 }
 

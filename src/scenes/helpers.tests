@@ -2,8 +2,8 @@
 // on a simulated machine, and read its terminal.
 import extra/tui
 import server/scenarios {
-  HostProcess, becomes_true, read_file, read_file_bytes, run_command, start_command, wait,
-  write_file,
+  HostProcess, becomes_true, read_file, read_file_bytes, run_command, set_disk_fault, start_command,
+  wait, write_file,
 }
 import ../main
 
@@ -49,6 +49,15 @@ pub fn Draft.start_at(self, pick: Int) -> Loom {
 // Starts with a bookmark, which has to lead to this pick.
 pub fn Draft.resume_at(self, pick: Int) -> Loom { @start_showing(@heading(pick)) }
 
+// Kills a run at this pick and starts another, whose warning has only just appeared.
+pub fn Draft.start_warned_at(self, pick: Int, flush: Duration = 1ms) -> Loom {
+  @start_at(pick).kill()
+  set_disk_fault(:slow(flush))
+  loom = @launch()
+  while not loom.is_warning() and loom.process.exit_code() is none { wait(10ms) }
+  loom
+}
+
 // Runs the program with these arguments. It has to print just the message, and exit with 1.
 pub fn expect_refusal(words: Str, message: Str) {
   outcome = run_command(words, has_terminal: true)
@@ -70,11 +79,19 @@ pub fn Loom.screen(self) -> Text {
 
 pub fn Loom.has_line(self, text: Str) -> Bool { @screen().lines().any(line => line.trim() == text) }
 
+pub fn Loom.is_showing(self, pick: Int) -> Bool { @screen().contains(@draft.heading(pick)) }
+
 pub fn Loom.is_warning(self) -> Bool { @screen().contains("Check the cloth") }
 
 // Pressing keys
 
 pub fn Loom.type_keys(self, keys: Str) { @process.type_text(keys) }
+
+// Presses one key and then pauses, as a person would.
+pub fn Loom.tap(self, key: Str) {
+  @type_keys(key)
+  wait(300ms)
+}
 
 // Types the keys, and waits for the screen to show the text.
 pub fn Loom.press(self, keys: Str, expected: Str) {
