@@ -77,50 +77,10 @@ test "a save that fails names the place that was on the screen, wherever that is
   })
 }
 
-const runner = "[hem: 1 2] x2 [rose: 3 4 5] x2 tabby(1 2) [@hem]"
-
-fn start_runner() -> HostProcess {
-  write_file("scarf.draft", runner)
-  loom = start_showing("Nothing is saved")
-  press(loom, "3\r", "Pick 3 of 18")
-  loom
-}
-
 fn damage(offset: Size) {
   var bytes = read_file_bytes("scarf.bookmark") else panic("there's no bookmark")
   bytes[offset] ^= 1
   write_file("scarf.bookmark", bytes)
-}
-
-test "a second copy can't move the bookmark, until the first is stopped" with scenarios {
-  with_loom(() => {
-    first = start_at(12)
-    second = start_command(arguments, has_terminal: true)
-    second.type_text("   ")
-    press(first, "\x7f", "Pick 11 of 30")
-    expect second.wait_for_exit(1s) == 1
-    expect screen(second).contains("another copy is using scarf.bookmark")
-
-    first.signal(each(:kill, :term, :hup))
-    expect first.wait_for_exit(10s) is not none
-    press(start_showing("Pick 11 of 30"), "", "Check the cloth")
-  })
-}
-
-test "of three copies that start together, one gets the bookmark" with scenarios {
-  with_loom(() => {
-    quit(start_at(12))
-    copies = simulate(only: [], () => {
-      started = List.filled_by(3, _ => start_command(arguments, has_terminal: true))
-      for loom in started { loom.type_text(" ") }
-      wait(1m)
-      started
-    })
-
-    expect copies.count(loom => loom.exit_code() == 1) == 2
-    power_loss()
-    _ = start_showing("Pick 13 of 30")
-  })
 }
 
 test "a step that can't be saved isn't shown, and ends the run" with scenarios {
@@ -258,86 +218,6 @@ test "a step isn't shown until a slow disk has it, and a signal lets it finish" 
     set_disk_fault(:ok)
     power_loss()
     press(start_showing("Pick 13 of 30"), "", "An earlier run was cut short")
-  })
-}
-
-test "a second copy is kept out while the first is still asking" with scenarios {
-  with_loom(() => {
-    first = start_showing("Nothing is saved")
-    expect_refusal(arguments, "another copy is using scarf.bookmark")
-    press(first, "12\r", "Pick 12 of 30")
-    expect_refusal(arguments, "another copy is using scarf.bookmark")
-  })
-}
-
-test "once its bookmark is removed, a copy can't move the one that takes its place" with scenarios {
-  with_loom(() => {
-    first = start_at(12)
-    remove_file("scarf.bookmark")
-    second = start_at(20)
-    first.type_text(" ")
-    expect first.wait_for_exit(1s) == 1
-    expect first.terminal_output().contains("The last place saved was pick 12.")
-
-    quit(second)
-    expect not screen(start_showing("Pick 20 of 30")).contains("Check the cloth")
-  })
-}
-
-fn bookmark_bytes() -> List<u8> {
-  read_file_bytes("scarf.bookmark") else panic("there's no bookmark")
-}
-
-// The bytes of a bookmark that was quit at pick 15 of the runner, and has had more saves than a new
-// one.
-fn other_bookmark() -> List<u8> {
-  write_file("scarf.draft", runner)
-  quit(start_showing("Nothing is saved"), "15\rq")
-  for _ in 0..2 { quit(start_showing("Pick 15 of 18")) }
-  other = bookmark_bytes()
-  remove_file("scarf.bookmark")
-  other
-}
-
-fn expect_stop_at(loom: HostProcess, keys: Str, place: Str) {
-  loom.type_text(keys)
-  expect loom.wait_for_exit(1s) == 1
-  expect loom.terminal_output().contains("The last place saved was {place}.")
-}
-
-test "a bookmark that's copied over stops the next step, jump or quit" with scenarios {
-  with_loom(() => {
-    other = other_bookmark()
-    quit(start_runner())
-    loom = start_showing("Pick 3 of 18")
-    write_file("scarf.bookmark", other)
-    expect_stop_at(loom, each(" ", "q", "g9\r"), "pick 3")
-    expect bookmark_bytes() == other
-  })
-}
-
-// Starts a run of the runner at pick 3, with a warning that has only just appeared.
-fn start_warned(flush: Duration = 1ms) -> HostProcess {
-  killed = start_runner()
-  killed.signal(:kill)
-  expect killed.wait_for_exit(1s) is not none
-
-  set_disk_fault(:slow(flush))
-  loom = start_command(arguments, has_terminal: true)
-  while not is_warning(loom) and loom.exit_code() is none { wait(10ms) }
-  loom
-}
-
-fn is_warning(loom: HostProcess) -> Bool { screen(loom).contains("Check the cloth") }
-
-test "a quit under a warning names the place if the bookmark is lost" with scenarios {
-  with_loom(() => {
-    other = other_bookmark()
-    loom = start_warned()
-    press(loom, "   ", "Pick 6 of 18")
-    remove_file("scarf.bookmark")
-    if each(false, true) { write_file("scarf.bookmark", other) }
-    expect_stop_at(loom, "q", "pick 6")
   })
 }
 

@@ -64,6 +64,10 @@ pub fn expect_refusal(words: Str, message: Str) {
   expect outcome.exit_code == 1 and (outcome.stdout + outcome.stderr).trim() == "loom: {message}"
 }
 
+pub fn expect_locked_out() {
+  expect_refusal(arguments, "another copy is using scarf.bookmark")
+}
+
 // Reading the screen
 
 // The pick after the last stands for the end of the draft.
@@ -119,6 +123,13 @@ pub fn Loom.quit(self, keys: Str = "q") {
 pub fn Loom.kill(self) {
   @process.signal(:kill)
   expect @process.wait_for_exit(1s) is not none
+}
+
+// Types keys whose save has to fail, and expects the run to end by naming the place.
+pub fn Loom.expect_stop_at(self, keys: Str, place: Str) {
+  @type_keys(keys)
+  expect @process.wait_for_exit(1s) == 1
+  expect @process.terminal_output().contains("The last place saved was {place}.")
 }
 
 // The bookmark's file
