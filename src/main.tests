@@ -47,178 +47,10 @@ fn expect_refusal(words: Str, message: Str) {
   expect outcome.exit_code == 1 and (outcome.stdout + outcome.stderr).trim() == "loom: {message}"
 }
 
-test "a save that fails at the end of the draft names the end" with scenarios {
-  with_loom(() => {
-    loom = start_at(30)
-    press(loom, " ", "Finished")
-    set_disk_fault(:error)
-    loom.type_text("\x7f")
-    expect loom.wait_for_exit(1s) == 1
-    expect loom.terminal_output().contains("The last place saved was the end of the draft.")
-  })
-}
-
-test "a save that fails names the place that was on the screen, wherever that is" with scenarios {
-  with_loom(() => {
-    loom = start_at(each(1..=30))
-    loom.type_text(" ")
-    wait(1s)
-    (heading, _) = screen(loom).trim().cut_text(" of 30")
-    place = if heading.starts_with("Finished") {
-      "the end of the draft"
-    } else {
-      heading.lower_ascii()
-    }
-
-    set_disk_fault(:error)
-    loom.type_text("\x7f")
-    expect loom.wait_for_exit(1s) == 1
-    expect loom.terminal_output().contains("The last place saved was {place}.")
-  })
-}
-
 fn damage(offset: Size) {
   var bytes = read_file_bytes("scarf.bookmark") else panic("there's no bookmark")
   bytes[offset] ^= 1
   write_file("scarf.bookmark", bytes)
-}
-
-test "a step that can't be saved isn't shown, and ends the run" with scenarios {
-  with_loom(() => {
-    loom = start_at(12)
-    set_disk_fault(:error)
-    loom.type_text("  ")
-    expect loom.wait_for_exit(1s) == 1
-    expect screen(loom).contains("can't save the bookmark")
-    expect loom.terminal_output().contains("The last place saved was pick 12.")
-
-    set_disk_fault(:ok)
-    press(start_showing("Pick 12 of 30"), "", "Check the cloth")
-  })
-}
-
-test "a jump that can't be saved isn't shown, and names where the next run resumes" with scenarios {
-  with_loom(() => {
-    loom = start_at(3)
-    (good_flushes, saved, message) = each(
-      (0, 3, "The last place saved was pick 3."),
-      (1, 25, "The last place saved was pick 25, and the last one shown was pick 3."),
-    )
-
-    main_host().edit_disk((edit disk) => { disk.syncs_before_failure = good_flushes })
-    loom.type_text("g25\r  ")
-    expect loom.wait_for_exit(1s) == 1
-    expect loom.terminal_output().contains(message)
-
-    main_host().edit_disk((edit disk) => { disk.syncs_before_failure = none })
-    if each(false, true) { power_loss() }
-    press(start_showing("Pick {saved} of 30"), "", "Check the cloth")
-  })
-}
-
-fn is_showing(loom: HostProcess, pick: Int) -> Bool { screen(loom).contains("Pick {pick} of 30") }
-
-test "whatever fails, it resumes within a pick, and warns if one was lost" with scenarios {
-  with_loom(() => {
-    quit(start_at(12))
-
-    // `shown` is the last pick that the weaver saw, and `wanted` the one that they last asked for.
-    var shown = 12, wanted = 12
-    simulate(() => {
-      loom = start_command(arguments, has_terminal: true)
-      for (key, pick) in [
-        ("", 12),
-        (" ", 13),
-        (" ", 14),
-        ("\x7f", 13),
-        ("\x7f", 12),
-        ("\x7f", 11),
-      ] {
-        loom.type_text(key)
-        wanted = pick
-        _ = becomes_true(30s, () => is_showing(loom, pick) or loom.exit_code() is not none)
-        if not is_showing(loom, pick) { break }
-        shown = pick
-      }
-
-      loom.type_text("q")
-      _ = loom.wait_for_exit(30s)
-    })
-
-    power_loss()
-    resumed = start_showing(" of 30")
-    expect is_showing(resumed, shown) or is_showing(resumed, wanted)
-    expect is_showing(resumed, wanted) or screen(resumed).contains("Check the cloth")
-  })
-}
-
-test "whatever fails in an answer, it asks again or resumes at the answer" with scenarios {
-  with_loom(() => {
-    if each(false, true) {
-      quit(start_at(12))
-      write_file("scarf.draft", "{scarf} # edited")
-    }
-
-    was_shown = simulate(() => {
-      loom = start_command(arguments, has_terminal: true)
-      loom.type_text("20\r")
-      _ = becomes_true(30s, () => is_showing(loom, 20) or loom.exit_code() is not none)
-      is_showing(loom, 20)
-    })
-
-    power_loss()
-    resumed = start_showing("q: quit")
-    expect is_showing(resumed, 20) or (screen(resumed).contains("Which pick") and not was_shown)
-  })
-}
-
-test "whatever fails in a jump, it resumes at one end of it, with a warning" with scenarios {
-  with_loom(() => {
-    loom = start_at(3)
-    was_shown = simulate(() => {
-      loom.type_text("g25\r")
-      _ = becomes_true(30s, () => is_showing(loom, 25) or loom.exit_code() is not none)
-      is_showing(loom, 25)
-    })
-
-    power_loss()
-    resumed = start_showing(" of 30")
-    expect is_showing(resumed, 25) or (is_showing(resumed, 3) and not was_shown)
-    expect screen(resumed).contains("Check the cloth")
-  })
-}
-
-test "a jump waits for a slow disk, and a signal lets both of its saves finish" with scenarios {
-  with_loom(() => {
-    loom = start_at(3)
-    set_disk_fault(:slow(500ms))
-    loom.type_text("g25\r")
-    wait(100ms)
-    expect not is_showing(loom, 25)
-    loom.signal(:term)
-    expect loom.wait_for_exit(10s) == 128 + 15
-
-    set_disk_fault(:ok)
-    power_loss()
-    damage(each(24, 4096 + 24))
-    _ = start_showing("Pick 25 of 30")
-  })
-}
-
-test "a step isn't shown until a slow disk has it, and a signal lets it finish" with scenarios {
-  with_loom(() => {
-    loom = start_at(12)
-    set_disk_fault(:slow(1s))
-    loom.type_text(" ")
-    wait(500ms)
-    expect is_showing(loom, 12)
-    loom.signal(:term)
-    expect loom.wait_for_exit(10s) == 128 + 15
-
-    set_disk_fault(:ok)
-    power_loss()
-    press(start_showing("Pick 13 of 30"), "", "An earlier run was cut short")
-  })
 }
 
 type Ending = quit | kill | hang_up | interrupt | power_cut

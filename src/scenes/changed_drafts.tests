@@ -69,7 +69,7 @@ test "an edit during a run changes nothing until the next one" with scenarios {
   with_loom(() => {
     loom = scarf.start_at(2)
     edited = Draft { ..scarf, text: scarf.text.replace("3+4", "3+1") }
-    write_file("scarf.draft", edited.text)
+    edited.write()
     loom.press(" ", "Press 3+4  red")
     loom.quit()
     _ = edited.start_showing("The draft has changed. In the old one, pick 3 came next.")

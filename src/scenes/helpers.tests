@@ -27,9 +27,14 @@ pub fn with_loom(scene: fn()) {
 
 // Starting a run
 
-// Makes this the machine's draft, and starts the program without waiting for its screen.
-pub fn Draft.launch(self) -> Loom {
+// Makes this the draft that `arguments` names, unless it already is.
+pub fn Draft.write(self) {
   if read_file("scarf.draft") != @text { write_file("scarf.draft", @text) }
+}
+
+// Starts the program on this draft, and doesn't wait for its screen.
+pub fn Draft.launch(self) -> Loom {
+  @write()
   Loom { process: start_command(arguments, has_terminal: true), draft: self }
 }
 
