@@ -5,6 +5,8 @@ import os
 import pty
 import re
 import select
+import shutil
+import signal
 import struct
 import subprocess
 import termios
@@ -22,6 +24,7 @@ class Loom:
     def __init__(self, name, under=()):
         self.keyboard, terminal = pty.openpty()
         fcntl.ioctl(terminal, termios.TIOCSWINSZ, struct.pack("4H", ROWS, COLUMNS, 0, 0))
+        self.usual_modes = self.modes()
         command = [*under, os.environ["PROGRAM"], f"{name}.draft", f"{name}.bookmark"]
         self.process = subprocess.Popen(command, stdin=terminal, stdout=terminal, stderr=terminal)
         os.close(terminal)
@@ -34,6 +37,10 @@ class Loom:
         self.process.kill()
         self.process.wait()
         os.close(self.keyboard)
+
+    def modes(self):
+        """The terminal's settings, such as its line editing and echo."""
+        return termios.tcgetattr(self.keyboard)
 
     def type(self, keys):
         os.write(self.keyboard, keys.encode())
@@ -223,6 +230,56 @@ def test_no_key_disturbs_the_steps_around_it_while_it_starts():
     assert pick_after_early_keys("g1\x1bg15\x7f6\r ") == 17
 
 
+def test_the_terminal_gets_its_modes_back():
+    def expect_exit(loom, code):
+        assert loom.finish() == code and loom.modes() == loom.usual_modes
+
+    write_draft("unclosed", "[1 2")
+    with Loom("unclosed") as loom:
+        expect_exit(loom, 1)
+
+    write_draft("modes", RUNNER)
+    with Loom("modes") as first:
+        first.expect("Which pick")
+        assert first.modes() != first.usual_modes
+        with Loom("modes") as second:
+            expect_exit(second, 1)
+        first.type("3\rq")
+        expect_exit(first, 0)
+
+    with Loom("modes") as loom:
+        loom.expect("Pick 3 of 18")
+        loom.process.terminate()  # This comes in the screen's first second.
+        expect_exit(loom, -signal.SIGTERM)
+
+
+def test_only_its_bytes_can_change_a_bookmark():
+    write_draft("handled", RUNNER)
+    quit_at("handled", 3)
+    with Loom("handled") as loom:
+        loom.expect("Pick 3 of 18")
+        os.utime("handled.bookmark")
+        os.chmod("handled.bookmark", 0o600)
+        os.link("handled.bookmark", "link")
+        shutil.copyfile("handled.bookmark", "copy")
+        shutil.copyfile("copy", "handled.bookmark")
+        loom.type(" ")
+        loom.expect("Pick 4 of 18")
+
+
+def test_the_lock_holds_through_a_link():
+    write_draft("linked", RUNNER)
+    quit_at("linked", 3)
+    with Loom("linked") as first:
+        first.expect("Pick 3 of 18")
+        for name, make_link in [("soft", os.symlink), ("hard", os.link)]:
+            write_draft(name, RUNNER)
+            make_link("linked.bookmark", f"{name}.bookmark")
+            with Loom(name) as second:
+                assert second.finish() == 1
+                assert second.output.decode() == f"loom: another copy is using {name}.bookmark\r\n"
+
+
 if __name__ == "__main__":
     test_kill_lock_and_damage()
     test_large_draft()
@@ -231,3 +288,6 @@ if __name__ == "__main__":
     test_large_draft_with_tabby()
     test_keys_while_it_starts()
     test_no_key_disturbs_the_steps_around_it_while_it_starts()
+    test_the_terminal_gets_its_modes_back()
+    test_only_its_bytes_can_change_a_bookmark()
+    test_the_lock_holds_through_a_link()

@@ -42,6 +42,14 @@ test "the question stays until it's answered with a pick of the draft" with scen
   })
 }
 
+test "a pick's number may be typed with zeros before it" with scenarios {
+  with_loom(() => {
+    loom = runner.start_at(3)
+    loom.expect_lines("g007", ["> 007_", "That pick is 2  tabby"])
+    loom.press("\r", "Pick 7 of 18")
+  })
+}
+
 test "g works at the end of the draft" with scenarios {
   with_loom(() => {
     loom = runner.start_at(3)

@@ -35,6 +35,22 @@ test "a bookmark that's copied over stops the next step, jump or quit" with scen
   })
 }
 
+test "a step that the draft has no room for names the place if the bookmark is lost"
+    with scenarios {
+  with_loom(() => {
+    (steps, key, place) = each((0, "\x7f", "pick 1"), (18, " ", "the end of the draft"))
+    loom = runner.start_at(1)
+    loom.press(" ".repeat(steps), runner.heading(1 + steps))
+    remove_file("scarf.bookmark")
+    loom.expect_stop_at(key, place)
+
+    // This is all that's left once the program's screen has closed.
+    cause = `can't save the bookmark: "scarf.bookmark": it has changed since it was read`
+    (_, left) = loom.process.terminal_output().cut_text("\x1b[?1049l")
+    expect left?.trim() == "loom: {cause}. The last place saved was {place}."
+  })
+}
+
 test "a quit under a warning names the place if the bookmark is lost" with scenarios {
   with_loom(() => {
     other = other_bookmark()

@@ -1,6 +1,16 @@
 // Keys that have to wait, because the program is still starting or is saving to a slow disk.
 import server/scenarios { set_disk_fault, wait }
-import ./helpers { runner, scarf, with_loom }
+import ./helpers { Loom, runner, scarf, with_loom }
+
+// Quits the runner at this pick, and returns the next run while a slow disk holds up its start.
+fn start_slowly_at(pick: Int) -> Loom {
+  runner.start_at(3).quit("g{pick}\rq")
+  set_disk_fault(:slow(300ms))
+  loom = runner.launch()
+  wait(400ms)
+  expect not loom.screen().contains("Pick")
+  loom
+}
 
 test "a stepping key that's pressed before the first screen counts" with scenarios {
   with_loom(() => {
@@ -11,16 +21,22 @@ test "a stepping key that's pressed before the first screen counts" with scenari
 
 test "Backspace counts while the program starts, as do steps after a stray Enter" with scenarios {
   with_loom(() => {
-    runner.start_at(3).quit("g10\rq")
-    set_disk_fault(:slow(300ms))
-    loom = runner.launch()
-    wait(400ms)
-    expect not loom.screen().contains("Pick")
-
+    loom = start_slowly_at(10)
     (keys, pick) = each(("\x7f\x7f\x7f", 7), ("\x7f ", 10), ("\r  ", 12))
     loom.type_keys(keys)
     wait(10s)
     expect loom.is_showing(pick)
+  })
+}
+
+test "a step and Ctrl-C that are typed ahead are a step and a quit" with scenarios {
+  with_loom(() => {
+    loom = start_slowly_at(3)
+    loom.type_keys(" \x03")
+    expect loom.process.wait_for_exit(10s) == 0
+
+    set_disk_fault(:ok)
+    expect not runner.resume_at(4).is_warning()
   })
 }
 
