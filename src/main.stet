@@ -8,11 +8,10 @@ import screen_io { ScreenIo }
 import system
 import tasks
 import terminal
-import unix
 import extra/term_ui as ui
 import ./bookmark { Bookmark }
 import ./draft { Sequence }
-import ./keyboard { EarlyKeys, Keyboard }
+import ./keyboard
 import ./notation
 import ./session { Command, Session }
 import ./view
@@ -106,14 +105,11 @@ fn perform(edit current: Session, command: Command) {
 // The screen is painted after the view has run, so a step is on the disk before it's shown.
 fn weave(title: Str, edit current: Session) -> Failure? {
   var typed = "", failure: Failure? = none
-
-  // Keys that wait on a save arrive together, so Esc and the next one mustn't be read as Alt.
-  options = ui.Options { uses_mouse: false, uses_alt: false }
-  _ = ui.run_without_undo(options, (edit provider) => {
+  keyboard.drive_screen((edit provider, is_from_first_second) => {
     with ui.View = edit provider {
       if view.show(title, current.picks, current.state, edit typed) is some(command) {
         // The Enter that started the program may bounce, and a warning has to be read first.
-        if command is :clear_warning and keyboard.is_early() { return }
+        if command is :clear_warning and is_from_first_second { return }
 
         perform(edit current, command) catch e { failure = e }
         if command is :quit or failure is not none { ui.quit() }
@@ -124,14 +120,8 @@ fn weave(title: Str, edit current: Session) -> Failure? {
   failure
 }
 
-// In the terminal's usual mode, Backspace rubs out the key before it, and neither reaches us.
-unique type RawKeys { usual: unix.InputMode } cleanup Terminal.set_input_mode(usual)
-
-fn RawKeys.new() -> RawKeys {
-  match Terminal.set_input_mode(:raw) {
-    :done(usual) => RawKeys { usual }
-    :failed(cause) => fail Failure { message: "can't use the terminal: {cause}" }
-  }
+fn terminal_failure(cause: Str) -> Failure {
+  Failure { message: "can't use the terminal: {cause}" }
 }
 
 fn run(options: Options) {
@@ -144,17 +134,12 @@ fn run(options: Options) {
     fail Failure { message: "this needs a terminal" }
   }
 
-  _raw_keys = RawKeys.new()
+  _raw_mode = keyboard.enter_raw_mode() catch e { fail terminal_failure("{e}") }
   var current = start(options), failure: Failure? = none
   (_, signal) = terminal.full_screen(grace, screen => with ScreenIo = screen.io() {
-    with EarlyKeys = keyboard.Inbox.new() {
-      failure = tasks.cancel_when(
-        () => with ScreenIo = Keyboard {} { weave(options.draft.text(), edit current) },
-        keyboard.collect_early_keys,
-      )
-    }
+    failure = weave(options.draft.text(), edit current)
   }) catch e {
-    fail Failure { message: "can't use the terminal: {e}" }
+    fail terminal_failure("{e}")
   }
 
   if signal is some(received) { Signals.exit_with_signal(received) }

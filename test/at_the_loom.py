@@ -189,14 +189,14 @@ def quit_at(name, pick):
         assert loom.finish() == 0
 
 
-def pick_after_early_keys(keys, draft=RUNNER):
+def pick_after_typing_ahead(keys, draft=RUNNER):
     """Types while a run starts at pick 10. Its draft is a pipe, which holds it up meanwhile."""
-    write_draft("early", draft)
-    quit_at("early", 10)
-    os.remove("early.draft")
-    os.mkfifo("early.draft")
-    with Loom("early") as loom:
-        with open("early.draft", "w") as pipe:
+    write_draft("ahead", draft)
+    quit_at("ahead", 10)
+    os.remove("ahead.draft")
+    os.mkfifo("ahead.draft")
+    with Loom("ahead") as loom:
+        with open("ahead.draft", "w") as pipe:
             loom.type(keys)
             time.sleep(0.05)  # The terminal takes its keys a moment after they're written.
             pipe.write(draft)
@@ -204,18 +204,18 @@ def pick_after_early_keys(keys, draft=RUNNER):
         loom.type("q")
         assert loom.finish() == 0
 
-    pick = sound_slots("early")[0][1] + 1
-    os.remove("early.draft")
-    os.remove("early.bookmark")
+    pick = sound_slots("ahead")[0][1] + 1
+    os.remove("ahead.draft")
+    os.remove("ahead.bookmark")
     return pick
 
 
 def test_keys_while_it_starts():
     """A simulated terminal has no line mode, in which Backspace rubs out the key before it."""
-    assert pick_after_early_keys("\x7f\x7f\x7f") == 7
-    assert pick_after_early_keys("\x7f ") == 10
-    assert pick_after_early_keys("\r  ") == 12
-    assert pick_after_early_keys("\x7f", "1 2 3 4 " * 250_000) == 9
+    assert pick_after_typing_ahead("\x7f\x7f\x7f") == 7
+    assert pick_after_typing_ahead("\x7f ") == 10
+    assert pick_after_typing_ahead("\r  ") == 12
+    assert pick_after_typing_ahead("\x7f", "1 2 3 4 " * 250_000) == 9
 
 
 def test_no_key_disturbs_the_steps_around_it_while_it_starts():
@@ -225,9 +225,9 @@ def test_no_key_disturbs_the_steps_around_it_while_it_starts():
     # Line mode has uses for many control keys. Only Ctrl-C and Ctrl-Z stop the program.
     others = {chr(code): 0 for code in range(32) if chr(code) not in "\x03\x1a"}
     for key, step in (others | steps).items():
-        assert pick_after_early_keys(f" {key} ") == 12 + step, repr(key)
+        assert pick_after_typing_ahead(f" {key} ") == 12 + step, repr(key)
 
-    assert pick_after_early_keys("g1\x1bg15\x7f6\r ") == 17
+    assert pick_after_typing_ahead("g1\x1bg15\x7f6\r ") == 17
 
 
 def test_the_terminal_gets_its_modes_back():
