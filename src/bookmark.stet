@@ -7,12 +7,18 @@ pub type Bookmark {
   path: Path,
   file: io.File,
   contents: Contents,  // As this run found them or last left them.
-  pub readonly slots: Slots,
   pub readonly was_empty: Bool,
 }
 
-// A block is none if the file ends too soon for it, or the disk can't read it.
-data Contents { size: Size, blocks: [List<u8>?; 2] }
+// The file's size, and each slot's block. A block is none if the file ends too soon for it, or the
+// disk can't read it.
+data Contents { size: Size, first: List<u8>?, second: List<u8>? }
+
+pub fn Bookmark.slots(self) -> Slots {
+  Slots { first: save_in(@contents.first), second: save_in(@contents.second) }
+}
+
+fn save_in(block: List<u8>?) -> Save? { decode(try block) }
 
 // Another program holds the file's lock.
 pub data InUse {}
@@ -44,7 +50,7 @@ pub fn Bookmark.open(path: Path) -> Bookmark {
   // Unless the disk fails to read a slot, each one is what its own block of the file holds.
   claim every contents: List<u8> {
     if succeeds and io.holds(result.file.name, contents) and io.File.read_exact never failed {
-      result.slots == slots_in(contents) and result.was_empty == contents.is_empty()
+      result.slots() == slots_in(contents) and result.was_empty == contents.is_empty()
     }
   }
 
@@ -53,12 +59,13 @@ pub fn Bookmark.open(path: Path) -> Bookmark {
 
   // A run that was killed may have left its last save in memory only. That has to reach the disk
   // before the save behind it is overwritten.
-  closing_on_failure(file, () => file.sync())
+  file.sync() catch e {
+    close_after_failure(file)
+    fail e
+  }
 
   contents = read_contents(file)
-  slots = Slots { first: contents.save_in(:first), second: contents.save_in(:second) }
-  was_empty = contents.size == 0
-  Bookmark { path, file, contents, slots, was_empty }
+  Bookmark { path, file, contents, was_empty: contents.size == 0 }
 }
 
 spec fn slots_in(contents: [u8]) -> Slots {
@@ -69,7 +76,7 @@ spec fn slots_in(contents: [u8]) -> Slots {
 }
 
 fn read_contents(file: io.File) -> Contents {
-  Contents { size: file.size(), blocks: [read_block(file, :first), read_block(file, :second)] }
+  Contents { size: file.size(), first: read_block(file, :first), second: read_block(file, :second) }
 }
 
 fn read_block(file: io.File, slot: Slot) -> List<u8>? {
@@ -77,18 +84,23 @@ fn read_block(file: io.File, slot: Slot) -> List<u8>? {
   file.read_exact(slot.offset, slot_size) catch io.Error { reason: :other, .. } { none }
 }
 
-fn Contents.save_in(self, slot: Slot) -> Save? { decode(try @blocks[Int(slot)]) }
+fn Contents.differs_from(self, known: Contents) -> Bool {
+  @size != known.size
+    or is_overwritten(@first, known.first)
+    or is_overwritten(@second, known.second)
+}
 
 // A block that can't be read is damaged, which is no sign that something else wrote to it.
-fn Contents.differs_from(self, known: Contents) -> Bool {
-  @size != known.size or Slot.all.any(slot => {
-    @blocks[Int(slot)] is some(now) and known.blocks[Int(slot)] is some(was) and now != was
-  })
+fn is_overwritten(block: List<u8>?, known: List<u8>?) -> Bool {
+  block is some(now) and known is some(was) and now != was
 }
 
 fn Contents.put(edit self, slot: Slot, take block: List<u8>) {
   @size = max(@size, slot.offset + slot_size)
-  @blocks[Int(slot)] = block
+  match slot {
+    :first => @first = block
+    :second => @second = block
+  }
 }
 
 // Fails if the file was removed, replaced or overwritten, since the next run wouldn't find this
@@ -100,10 +112,10 @@ pub fn Bookmark.check_unchanged(self) {
 
 // Makes `mark` the newest save, on the disk itself. Don't save again after a failure.
 pub fn Bookmark.save(edit self, mark: Mark) {
-  claim if succeeds { @slots.newest() is some(save) and save.mark == mark }
-  claim if fails { @slots == old @slots }
+  claim if succeeds { @slots().newest() is some(save) and save.mark == mark }
+  claim if fails { @slots() == old @slots() }
   claim if succeeds {
-    @slots == (old @slots).holding((old @slots).older(), (old @slots).next_save(mark))
+    @slots() == (old @slots()).holding((old @slots()).older(), (old @slots()).next_save(mark))
   }
 
   // Nothing is written to a file that something else has changed.
@@ -112,10 +124,10 @@ pub fn Bookmark.save(edit self, mark: Mark) {
 
   // The newest sound slot is never touched.
   claim before io.File.write_at(_, at, block) {
-    at == (old @slots).older().offset and block.size == slot_size
+    at == (old @slots()).older().offset and block.size == slot_size
   }
 
-  claim if (old @slots).newest() is not none { lay_out never called }
+  claim if (old @slots()).newest() is not none { lay_out never called }
   claim never uses files except [
     files.read,
     io.File.write_at,
@@ -126,7 +138,7 @@ pub fn Bookmark.save(edit self, mark: Mark) {
 
   // The save has been written and then flushed by the time that this returns.
   claim if succeeds {
-    any io.File.write_at(_, _, block) returned _ { decode(block) == @slots.newest() }
+    any io.File.write_at(_, _, block) returned _ { decode(block) == @slots().newest() }
   }
 
   claim if succeeds {
@@ -139,27 +151,27 @@ pub fn Bookmark.save(edit self, mark: Mark) {
   claim before io.File.write_at(_, _, _) { Disk.close never called }
 
   @check_unchanged()
-  if @slots.newest() is none { @contents = closing_on_failure(@file, () => lay_out(@file)) }
+  saved = @slots()
+  if saved.newest() is none {
+    @contents = lay_out(@file) catch e {
+      close_after_failure(@file)
+      fail e
+    }
+  }
 
-  slot = @slots.older()
-  save = @slots.next_save(mark)
-  encoded = encode(save)
-  closing_on_failure(@file, () => write_slot(@file, slot, encoded) catch e {
-    @retract(slot) catch _ {}  // The first failure is the one to report.
+  slot = saved.older()
+  encoded = encode(saved.next_save(mark))
+  write_slot(@file, slot, encoded) catch e {
+    @retract(slot) catch _ {}   // The first failure is the one to report.
+    close_after_failure(@file)  // This ends the lock, so it comes last.
     fail e
-  })
+  }
 
   @contents.put(slot, encoded)
-  @slots = @slots.holding(slot, save)
 }
 
 // If a file is just dropped after a failed flush, Stet prints advice that's meant for programmers.
-fn closing_on_failure<R: Owned>(file: io.File, work: fn() -> R fails io.Error) -> R {
-  work() catch e {
-    _ = Disk.close(file.handle)
-    fail e
-  }
-}
+fn close_after_failure(file: io.File) { _ = Disk.close(file.handle) }
 
 fn write_slot(file: io.File, slot: Slot, block: [u8]) {
   file.write_at(slot.offset, block)
@@ -173,7 +185,7 @@ fn lay_out(file: io.File) -> Contents {
   file.resize(0)
   file.add(blank_block() + blank_block())
   file.sync()
-  Contents { size: 2 * slot_size, blocks: [blank_block(), blank_block()] }
+  Contents { size: 2 * slot_size, first: blank_block(), second: blank_block() }
 }
 
 // After a failed flush, Linux goes on serving bytes that the disk never got. The next run would
@@ -181,7 +193,10 @@ fn lay_out(file: io.File) -> Contents {
 // because the first refuses all writes by then.
 fn Bookmark.retract(self, slot: Slot) {
   again = io.open_to_write(@path, create: false)
-  if again.stat().is_same_file(@file.stat()) {
-    closing_on_failure(again, () => write_slot(again, slot, blank_block()))
+  if not again.stat().is_same_file(@file.stat()) { return }
+
+  write_slot(again, slot, blank_block()) catch e {
+    close_after_failure(again)
+    fail e
   }
 }

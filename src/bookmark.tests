@@ -8,11 +8,11 @@ fn save_all(places: [Size]) {
   for woven in places { bookmark.save(Mark { fingerprint: 7, woven }) }
 }
 
-fn saved_place() -> Size? { Bookmark.open("mark").slots.newest()?.mark.woven }
+fn saved_place() -> Size? { Bookmark.open("mark").slots().newest()?.mark.woven }
 
 test "a new bookmark is empty" {
   bookmark = Bookmark.open("mark")
-  expect bookmark.was_empty and bookmark.slots == Slots {}
+  expect bookmark.was_empty and bookmark.slots() == Slots {}
 }
 
 test "each save goes to the older slot, and outlasts a power cut" {
@@ -55,7 +55,7 @@ test "a power cut before a flush keeps the save, drops it or tears it, and does 
     save_all([5, 6])
     kill_before_flush(7)
     Disk.restart(seed)
-    outcomes.add((saved_place(), Bookmark.open("mark").slots.has_damage()))
+    outcomes.add((saved_place(), Bookmark.open("mark").slots().has_damage()))
   }
 
   expect outcomes.size == 3
@@ -65,8 +65,8 @@ test "a power cut before a flush keeps the save, drops it or tears it, and does 
 // Leaves the file as a run does that's killed between a save's write and its flush.
 fn kill_before_flush(woven: Size) {
   bookmark = Bookmark.open("mark")
-  save = bookmark.slots.next_save(Mark { fingerprint: 7, woven })
-  bookmark.file.write_at(bookmark.slots.older().offset, encode(save))
+  save = bookmark.slots().next_save(Mark { fingerprint: 7, woven })
+  bookmark.file.write_at(bookmark.slots().older().offset, encode(save))
   Disk.kill_process()
 }
 
@@ -93,7 +93,7 @@ test "a bookmark that can't be flushed isn't opened" {
 test "a slot that can't be read counts as damaged" {
   save_all([5, 6, 7])
   Disk.read_at.answer_next(:failed(:other))
-  expect Bookmark.open("mark").slots.first is none
+  expect Bookmark.open("mark").slots().first is none
   expect saved_place() == 7
 }
 
@@ -108,7 +108,7 @@ test "a file that's cut short keeps its first slot" {
   Fs.files["mark"].truncate(5000)
   expect saved_place() == 5
   save_all([4])
-  expect saved_place() == 4 and not Bookmark.open("mark").slots.has_damage()
+  expect saved_place() == 4 and not Bookmark.open("mark").slots().has_damage()
 }
 
 test "the next run doesn't build on a save whose flush failed" {
@@ -121,7 +121,7 @@ test "the next run doesn't build on a save whose flush failed" {
   expect saved_place() == 6
   save_all([7])
   Disk.restart(each(0..10))
-  expect saved_place() == 7 and not Bookmark.open("mark").slots.has_damage()
+  expect saved_place() == 7 and not Bookmark.open("mark").slots().has_damage()
 }
 
 test "a first save whose flush failed can be made again" {
@@ -132,7 +132,7 @@ test "a first save whose flush failed can be made again" {
 
   save_all([0, 1])
   Disk.restart(each(0..10))
-  expect saved_place() == 1 and not Bookmark.open("mark").slots.has_damage()
+  expect saved_place() == 1 and not Bookmark.open("mark").slots().has_damage()
 }
 
 test "a save fails if the file was removed or replaced" {

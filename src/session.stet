@@ -40,12 +40,12 @@ pub type Session {
   // failed halfway.
   claim if @state.position() is some(position) {
     position.woven <= @picks.size
-      and is_saved(@bookmark.slots, @fingerprint, @half_saved else position.woven)
+      and is_saved(@bookmark.slots(), @fingerprint, @half_saved else position.woven)
   }
   // If either slot were lost now, the other would resume within a pick of that place.
   claim if @state.position() is some(position) and @half_saved is none {
-    is_near(@bookmark.slots.first, @fingerprint, position.woven, @picks.size)
-      and is_near(@bookmark.slots.second, @fingerprint, position.woven, @picks.size)
+    is_near(@bookmark.slots().first, @fingerprint, position.woven, @picks.size)
+      and is_near(@bookmark.slots().second, @fingerprint, position.woven, @picks.size)
   }
 
 spec fn is_saved(slots: Slots, fingerprint: u64, woven: Int) -> Bool {
@@ -54,7 +54,7 @@ spec fn is_saved(slots: Slots, fingerprint: u64, woven: Int) -> Bool {
 
 pub fn Session.start(take picks: Sequence, fingerprint: u64, take bookmark: Bookmark) -> Session {
   spec begins =
-    opening.decide(old bookmark.slots, old bookmark.was_empty, fingerprint, old picks.size)
+    opening.decide(old bookmark.slots(), old bookmark.was_empty, fingerprint, old picks.size)
   claim if succeeds {
     match begins {
       :ask(question) => result.state == :asking(question)
@@ -74,7 +74,7 @@ pub fn Session.start(take picks: Sequence, fingerprint: u64, take bookmark: Book
   claim before Bookmark.save(saved, mark) {
     every cut: Cut {
       begins is :resume(position)
-        and after_cut(saved.slots, mark, cut, fingerprint, old picks.size) is :resume(found)
+        and after_cut(saved.slots(), mark, cut, fingerprint, old picks.size) is :resume(found)
         and found.woven == position.woven
         and (found.doubt is not none or position.doubt is none)
     }
@@ -82,15 +82,20 @@ pub fn Session.start(take picks: Sequence, fingerprint: u64, take bookmark: Book
 
   // What was read may only be in memory, so no place is shown while a slot is as it was found.
   claim if succeeds and result.state is :weaving(_) {
-    is_rewritten(result.bookmark.slots, old bookmark.slots)
+    is_rewritten(result.bookmark.slots(), old bookmark.slots())
   }
 
   // From here on, the bookmark shows that a run is under way.
   claim if succeeds and begins is :resume(_) {
-    result.bookmark.slots.newest()?.mark.has_quit == false
+    result.bookmark.slots().newest()?.mark.has_quit == false
   }
 
-  state: State = match opening.decide(bookmark.slots, bookmark.was_empty, fingerprint, picks.size) {
+  state: State = match opening.decide(
+    bookmark.slots(),
+    bookmark.was_empty,
+    fingerprint,
+    picks.size,
+  ) {
     :ask(question) => :asking(question)
     :resume(position) => {
       // The place goes in both slots, since a failed flush may have left the newest in memory only.
@@ -130,7 +135,8 @@ pub fn Session.perform(edit self, command: Command) {
       and old @state is :asking(_)
       and command is :choose(woven)
       and woven < @picks.size {
-    @state == :weaving(Position { woven }) and is_rewritten(@bookmark.slots, old @bookmark.slots)
+    @state == :weaving(Position { woven })
+      and is_rewritten(@bookmark.slots(), old @bookmark.slots())
   }
 
   claim before Bookmark.save(_, mark) {
@@ -157,7 +163,7 @@ pub fn Session.perform(edit self, command: Command) {
       and command is :choose(woven)
       and woven < @picks.size {
     @state == :weaving(Position { woven, doubt: was.doubt })
-      and is_rewritten(@bookmark.slots, old @bookmark.slots)
+      and is_rewritten(@bookmark.slots(), old @bookmark.slots())
   }
 
   // That question opens when it's asked for, and at no other time.
@@ -185,8 +191,8 @@ pub fn Session.perform(edit self, command: Command) {
   // that was asked for, and warns unless it's the one that was asked for.
   claim before Bookmark.save(saved, mark) {
     every cut: Cut {
-      if (old @state).position() is some(was) and not shows_quit(old @bookmark.slots) {
-        after_cut(saved.slots, mark, cut, old @fingerprint, old @picks.size) is :resume(found)
+      if (old @state).position() is some(was) and not shows_quit(old @bookmark.slots()) {
+        after_cut(saved.slots(), mark, cut, old @fingerprint, old @picks.size) is :resume(found)
           and (found.woven == mark.woven or (found.woven == was.woven and found.doubt is not none))
       }
     }
@@ -195,8 +201,8 @@ pub fn Session.perform(edit self, command: Command) {
   // That holds until the weaver quits, which spares the next run a warning if there's none now.
   claim if succeeds
       and @state.position() is some(now)
-      and (old @state is :asking(_) or not shows_quit(old @bookmark.slots)) {
-    shows_quit(@bookmark.slots) == (command is :quit and now.doubt is none)
+      and (old @state is :asking(_) or not shows_quit(old @bookmark.slots())) {
+    shows_quit(@bookmark.slots()) == (command is :quit and now.doubt is none)
   }
 
   // Only a quit with no warning on the screen spares the next run a warning.
@@ -236,7 +242,7 @@ fn Session.jump_to(edit self, position: Position) {
 
 fn Session.move_to(edit self, position: Position) {
   require position.woven <= @picks.size
-  proved require is_near(@bookmark.slots.newest(), @fingerprint, position.woven, @picks.size)
+  proved require is_near(@bookmark.slots().newest(), @fingerprint, position.woven, @picks.size)
 
   @bookmark.save(Mark { fingerprint: @fingerprint, woven: position.woven })
   @state = :weaving(position)

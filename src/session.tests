@@ -131,7 +131,7 @@ fn fail_a_flush(how: FailedFlush) {
   session.perform(:forward)
 
   if how is :after_a_kill {
-    saved = session.bookmark.slots
+    saved = session.bookmark.slots()
     block = slots.encode(saved.next_save(Mark { fingerprint: 7, woven: 4 }))
     io.open_to_write("mark").write_at(saved.older().offset, block)
     Disk.kill_process()
@@ -206,7 +206,7 @@ test "a slot whose flush keeps failing doesn't fall further behind with each run
   }
 
   // The weaver last saw 4. A power cut tears the next run's first save.
-  torn = Bookmark.open("mark").slots.older()
+  torn = Bookmark.open("mark").slots().older()
   expect really_saved().holding(torn, none).newest()?.mark.woven == 4
 }
 
@@ -284,7 +284,8 @@ test "after power cuts at any moment, the place is the one shown or the one aske
 
     Disk.restart(seed)
     Disk.power_loss_after = -1
-    :resume(found) = opening.decide(Bookmark.open("mark").slots, false, 7, 5) else panic("it asked")
+    :resume(found) =
+      opening.decide(Bookmark.open("mark").slots(), false, 7, 5) else panic("it asked")
     expect found.woven == shown or found.woven == wanted
     expect found.woven == wanted or found.doubt is not none
   }
