@@ -113,111 +113,48 @@ pub fn Session.start(take picks: Sequence, fingerprint: u64, take bookmark: Book
 pub fn Session.perform(edit self, command: Command) {
   require @half_saved is none
 
-  claim fails == (Bookmark.save failed _ or Bookmark.check_unchanged failed _)
-  claim if fails { @state == old @state }
-  claim if @half_saved is some(woven) {
-    fails and command == :choose(woven) and old @state is not :weaving(_)
-  }
-
+  // proofs/session.stet defines the words in these claims.
   claim @picks == old @picks and @fingerprint == old @fingerprint
+  claim @state == if succeeds { state_after(old @state, command, @picks.size) } else { old @state }
 
-  // No step, jump or quit goes through without a look at the bookmark, even if it saves nothing.
+  // Only the bookmark can fail a command. A step, jump or quit always checks it.
+  claim fails == (Bookmark.save failed _ or Bookmark.check_unchanged failed _)
+  claim if command is :clear_warning | :ask_where | :stay { succeeds }
   claim if succeeds and is_step_jump_or_quit(old @state, command, @picks.size) {
     Bookmark.check_unchanged returned _
   }
 
-  // While there's a question, only an answer that's in the draft saves anything or ends it.
-  claim if old @state is :asking(_) and not (command is :choose(woven) and woven < @picks.size) {
-    Bookmark.save never called and @state == old @state
+  // An answer goes in both slots, and only one that fails can be left half saved.
+  spec has_question = old @state is not :weaving(_)
+  claim if @half_saved is some(woven) { fails and has_question and command == :choose(woven) }
+  claim if succeeds and has_question and answer_in_draft(command, @picks.size) is not none {
+    is_rewritten(@bookmark.slots(), old @bookmark.slots())
   }
 
-  claim if succeeds
-      and old @state is :asking(_)
-      and command is :choose(woven)
-      and woven < @picks.size {
-    @state == :weaving(Position { woven })
-      and is_rewritten(@bookmark.slots(), old @bookmark.slots())
-  }
-
-  claim before Bookmark.save(_, mark) {
-    if old @state is :asking(_) { command == :choose(mark.woven) }
-  }
-
-  // While the weaver is choosing where to go, only a pick of the draft moves them, and only that
-  // or a quit saves anything.
-  claim if old @state is :choosing(was)
-      and not (command is :choose(woven) and woven < @picks.size) {
-    @state == (if command is :stay { State.weaving(was) } else { State.choosing(was) })
-      and (command is :quit or Bookmark.save never called)
-  }
-
-  claim before Bookmark.save(_, mark) {
-    if old @state is :choosing(was) {
-      command == :choose(mark.woven) or (command is :quit and mark.woven == was.woven)
-    }
-  }
-
-  // They land on that pick as steps would have left them, with any warning that they had.
-  claim if succeeds
-      and old @state is :choosing(was)
-      and command is :choose(woven)
-      and woven < @picks.size {
-    @state == :weaving(Position { woven, doubt: was.doubt })
-      and is_rewritten(@bookmark.slots(), old @bookmark.slots())
-  }
-
-  // That question opens when it's asked for, and at no other time.
-  claim if old @state is :weaving(_) { (@state is :choosing(_)) == (command is :ask_where) }
-
-  // A step moves one pick unless the draft ends there, and only the weaver clears a warning.
-  claim if succeeds and old @state is :weaving(was) {
-    @state.position() is some(now)
-      and now.woven == match command {
-        :forward => min(was.woven + 1, @picks.size)
-        :back => max(was.woven - 1, 0)
-        :clear_warning | :ask_where | :stay | :choose(_) | :quit => was.woven
-      }
-      and (now.doubt == was.doubt or command is :clear_warning)
-  }
-
-  claim if command is :clear_warning and @state is :weaving(now) { now.doubt is none }
-
-  // No step's save is over a pick away from the one before it, so losing one can't cost more.
-  claim before Bookmark.save(_, mark) {
-    if old @state is :weaving(was) { (mark.woven - was.woven).abs() <= 1 }
-  }
-
-  // However a power cut ends a save, the next run resumes at the place that was shown or the one
-  // that was asked for, and warns unless it's the one that was asked for.
+  // Each save is one that the command calls for, and until a quit, a power cut in it is safe.
+  spec had_quit = shows_quit(old @bookmark.slots())
+  claim before Bookmark.save(_, mark) { may_save(old @state, command, old @picks.size, mark) }
   claim before Bookmark.save(saved, mark) {
-    every cut: Cut {
-      if (old @state).position() is some(was) and not shows_quit(old @bookmark.slots()) {
-        after_cut(saved.slots(), mark, cut, old @fingerprint, old @picks.size) is :resume(found)
-          and (found.woven == mark.woven or (found.woven == was.woven and found.doubt is not none))
-      }
+    if (old @state).position() is some(was) and not had_quit {
+      survives_any_cut(saved.slots(), mark, was.woven, old @fingerprint, old @picks.size)
     }
   }
 
-  // That holds until the weaver quits, which spares the next run a warning if there's none now.
-  claim if succeeds
-      and @state.position() is some(now)
-      and (old @state is :asking(_) or not shows_quit(old @bookmark.slots())) {
-    shows_quit(@bookmark.slots()) == (command is :quit and now.doubt is none)
-  }
-
-  // Only a quit with no warning on the screen spares the next run a warning.
+  // A quit with no warning on the screen spares the next run a warning, and nothing else does.
   claim before Bookmark.save(_, mark) {
-    if mark.has_quit {
-      command is :quit and (old @state).position() is some(was) and was.doubt is none
-    }
+    if mark.has_quit { is_clean_quit(old @state, command) }
+  }
+
+  claim if succeeds and @state is not :asking(_) and (old @state is :asking(_) or not had_quit) {
+    shows_quit(@bookmark.slots()) == is_clean_quit(@state, command)
   }
 
   match (@state, command) {
     (:asking(_), :choose(woven)) if woven < @picks.size => @jump_to(Position { woven })
     (:weaving(position), :forward) if position.woven < @picks.size =>
-      @move_to(Position { ..position, woven: position.woven + 1 })
+      @step_to(Position { ..position, woven: position.woven + 1 })
     (:weaving(position), :back) if position.woven > 0 =>
-      @move_to(Position { ..position, woven: position.woven - 1 })
+      @step_to(Position { ..position, woven: position.woven - 1 })
     (:weaving(position), :clear_warning) => @state = :weaving(Position { ..position, doubt: none })
     (:weaving(position), :ask_where) => @state = :choosing(position)
     (:choosing(position), :stay) => @state = :weaving(position)
@@ -235,16 +172,21 @@ fn Session.jump_to(edit self, position: Position) {
   require position.woven < @picks.size
 
   // The place goes in both slots, so that neither is left damaged, in another draft or far away.
-  @bookmark.save(Mark { fingerprint: @fingerprint, woven: position.woven })
+  mark = Mark { fingerprint: @fingerprint, woven: position.woven }
+  @bookmark.save(mark)
+
+  // If the second save fails, this stays set, since the next run will resume from the first.
   @half_saved = position.woven
-  @move_to(position)
+  @bookmark.save(mark)
+  @half_saved = none
+  @state = :weaving(position)
 }
 
-fn Session.move_to(edit self, position: Position) {
+fn Session.step_to(edit self, position: Position) {
   require position.woven <= @picks.size
+  proved require @half_saved is none
   proved require is_near(@bookmark.slots().newest(), @fingerprint, position.woven, @picks.size)
 
   @bookmark.save(Mark { fingerprint: @fingerprint, woven: position.woven })
   @state = :weaving(position)
-  @half_saved = none
 }
