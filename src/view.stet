@@ -76,11 +76,15 @@ fn woven_before(typed: Str, picks: Sequence) -> Size? {
 
 fn draw_asking(title: Str, picks: Sequence, question: Question, typed: Str) {
   ui.label(title, style: faint)
-  ui.text(
-    explanation(question, picks),
-    style: if question is :no_bookmark { strong } else { alarm },
-  )
-  draw_gap(if question is :draft_changed(position) { position.doubt } else { none })
+  match question {
+    :no_bookmark => {
+      ui.text("Nothing is saved in this bookmark yet.", style: strong)
+      ui.label("")
+    }
+    :both_damaged => draw_alert("Both slots of the bookmark are damaged, so your place is lost.")
+    :draft_changed(position) => draw_alert(describe_change(picks, position.woven), position.doubt)
+  }
+
   draw_question(picks, typed)
   ui.spacer()
   ui.label("Enter: start there   q: quit", style: faint)
@@ -91,17 +95,11 @@ fn draw_choosing(title: Str, picks: Sequence, position: Position, typed: Str) {
   ui.column(height: :fill, () => {
     ui.label(title, style: faint)
     ui.text("You're at {describe_place(picks, position.woven)}.", style: strong)
-    if position.doubt is some(doubt) { ui.text(warning(doubt), style: alarm) }
-    draw_gap(position.doubt)
+    draw_alert(doubt: position.doubt)
     draw_question(picks, typed)
   })
 
   ui.label("Enter: go there   Esc: stay   q: quit", style: faint)
-}
-
-// A warning takes the place of this blank row, so that it fits on a small screen.
-fn draw_gap(doubt: Doubt?) {
-  if doubt is none { ui.label("") }
 }
 
 fn draw_question(picks: Sequence, typed: Str) {
@@ -123,20 +121,24 @@ pub fn describe_place(picks: Sequence, woven: Size) -> Text {
   if woven == picks.size { "the end of the draft" } else { "pick {woven + 1}" }
 }
 
-fn explanation(question: Question, picks: Sequence) -> Text {
-  match question {
-    :no_bookmark => "Nothing is saved in this bookmark yet."
-    :both_damaged => "Both slots of the bookmark are damaged, so your place is lost."
-    :draft_changed(position) => {
-      place = if position.woven < picks.size {
-        "pick {position.woven + 1} came next"
-      } else {
-        "you had woven {position.woven.with_noun("pick", "picks")}"
-      }
+fn describe_change(picks: Sequence, woven: Size) -> Text {
+  place = if woven < picks.size {
+    "pick {woven + 1} came next"
+  } else {
+    "you had woven {woven.with_noun("pick", "picks")}"
+  }
 
-      was = "The draft has changed. In the old one, {place}."
-      if position.doubt is some(doubt) { "{was} {warning(doubt)}" } else { was }
-    }
+  "The draft has changed. In the old one, {place}."
+}
+
+// Draws what's wrong as one paragraph: any `problem`, and if there's doubt, its warning and then
+// `advice`. A warning has no blank row under it, so that it fits on a small screen.
+fn draw_alert(problem: Str = "", doubt: Doubt? = none, advice: Str = "") {
+  if doubt is some(cause) {
+    ui.text("{problem} {warning(cause)} {advice}".trim(), style: alarm)
+  } else {
+    if not problem.is_empty() { ui.text(problem, style: alarm) }
+    ui.label("")
   }
 }
 
@@ -159,15 +161,11 @@ fn draw_weaving(title: Str, picks: Sequence, position: Position) {
   })
 
   ui.progress_bar(position.woven, picks.size)
+  draw_alert(
+    doubt: position.doubt,
+    advice: "Step until the screen matches the cloth, and then press Enter.",
+  )
 
-  if position.doubt is some(doubt) {
-    ui.text(
-      "{warning(doubt)} Step until the screen matches the cloth, and then press Enter.",
-      style: alarm,
-    )
-  }
-
-  draw_gap(position.doubt)
   if is_finished {
     ui.text("The whole draft is woven: {picks.size.with_noun("pick", "picks")}.", style: strong)
   } else {
