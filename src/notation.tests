@@ -248,14 +248,14 @@ test "a draft of 41 lines makes trillions of picks" {
 }
 
 type Small = Int where 1 <= it <= 3
-type Stroke = pick(Small, Small) | open | close(Small)
-type Strokes = List<Stroke> where it.size <= 14
+type Piece = pick(Small, Small) | open | close(Small)
+type Pieces = List<Piece> where it.size <= 14
 
 // The model writes each repeat out as soon as it's closed.
-test "a generated draft matches its picks written out by hand" (strokes: Strokes) {
+test "a generated draft matches its picks written out by hand" (pieces: Pieces) {
   var text = "9", picks: List<Text> = ["9"], starts = List<Size>()
-  for stroke in strokes {
-    match stroke {
+  for piece in pieces {
+    match piece {
       :pick(left, right) => {
         text += " {left}+{right + 3}"
         picks.push("{left}+{right + 3}")
@@ -276,7 +276,7 @@ test "a generated draft matches its picks written out by hand" (strokes: Strokes
   expect woven(text + "]".repeat(starts.size)) == picks.join(" ")
 }
 
-// A slow model of the ticket's words. It copies each reuse, and walks the draft in weaving order.
+// A slow model of README.md's notation. It copies each reuse, and walks the draft in weaving order.
 type Label = unnamed | a | b
 data Ending { times: Small, is_reversed: Bool, tabby: Small? }
 type Node = leaf(Pick) | group(name: Text, body: List<Node>, Ending)

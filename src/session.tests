@@ -4,9 +4,14 @@ import ./notation
 
 with Fs, Disk, FileInfo, FileControl = FakeDisk.new()
 
-// Runs a session on a draft of five picks, and returns the state that it ends in.
+// Starts a session on a draft of five picks. It opens the bookmark unless it's given one.
+fn start(fingerprint: u64 = 7, take bookmark: Bookmark? = none) -> Session {
+  Session.start(notation.parse("1 x5"), fingerprint, bookmark else Bookmark.open("mark"))
+}
+
+// Runs a session, and returns the state that it ends in.
 fn run(commands: [Command], fingerprint: u64 = 7) -> State {
-  var session = Session.start(notation.parse("1 x5"), fingerprint, Bookmark.open("mark"))
+  var session = start(fingerprint)
   for command in commands { session.perform(command) }
   session.state
 }
@@ -89,10 +94,6 @@ test "a warning outlasts a jump, and the quit after it" {
   expect run([]) == at(4, :cut_short)
 }
 
-fn start() -> Session {
-  Session.start(notation.parse("1 x5"), 7, Bookmark.open("mark"))
-}
-
 // Only about one seed in twenty garbles the sector that holds a slot's record.
 const seeds = 100
 
@@ -166,7 +167,8 @@ test "a failed flush and then a power cut cost only the step that failed" {
   expect places_after(:blanked) == [3]
 }
 
-// This is the limit on rule 2 that README.md states. The 2 is the place that it's about.
+// This is the limit that README.md states for a disk that fails. The 2 is the place that it's
+// about.
 test "if the slot isn't blanked they can cost one more pick, but no more, and never in silence" {
   expect places_after(each(:blanking_fails, :after_a_kill)) == [2, 3, 4]
 }
@@ -175,7 +177,7 @@ test "a second failed flush, as the next run starts, costs that pick too" {
   fail_a_flush(:blanking_fails)
   bookmark = Bookmark.open("mark")
   Disk.failing_syncs = 1
-  expect Session.start(notation.parse("1 x5"), 7, bookmark) fails io.Error { reason: :other, .. }
+  expect start(bookmark: bookmark) fails io.Error { reason: :other, .. }
   Disk.restart(0)
   expect run([]) == at(2, :damaged_slot)
 }
@@ -232,7 +234,7 @@ test "however many flushes fail, no slot on the disk is over a pick from the las
     if each(false, true) { Disk.open.answer_next(:failed(:read_only)) }
     step = each(Command.forward, :back)
     {
-      var session = Session.start(notation.parse("1 x5"), 7, bookmark)
+      var session = start(bookmark: bookmark)
       for _ in 0..4 {
         :weaving(position) = session.state else panic("it asked")
         shown = position.woven
@@ -258,7 +260,7 @@ test "after power cuts at any moment, the place is the one shown or the one aske
   for (moves, changes_before_cut, seed) in rounds {
     Disk.power_loss_after = Int(changes_before_cut) % 30
     {
-      var session = Session.start(notation.parse("1 x5"), 7, Bookmark.open("mark"))
+      var session = start()
       :weaving(resumed) = session.state else panic("it asked")
       (shown, wanted) = (resumed.woven, resumed.woven)
       for move in moves {

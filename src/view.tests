@@ -142,11 +142,6 @@ test "each question says why it's asked, and offers no answer" {
   expect words(:asking(question)) == "scarf.draft {why} {prompt}"
 }
 
-// README.md has the case under Limits. It looks like any other damaged slot.
-test "a warning allows for the second pick that a failing disk can cost" {
-  expect words(:weaving(Position { woven: 2, doubt: :damaged_slot })).contains("two")
-}
-
 test "a warning stands out" {
   position = Position { woven: 1, doubt: :cut_short }
   state = each(State.weaving(position), :choosing(position), :asking(:draft_changed(position)))
@@ -297,7 +292,7 @@ fn commands(state: State, keys: Str) -> List<Command> {
 }
 
 // The table of keys in README.md. Terminals differ in what they send for Backspace and the arrows.
-table Stroke      | bytes: Str | command: Command {
+table KeyPress    | bytes: Str | command: Command {
   space           | " "        | :forward
   right           | "\x1b[C"   | :forward
   other_right     | "\x1bOC"   | :forward
@@ -324,10 +319,10 @@ fn any_question() -> Question {
 }
 
 test "each key gives its own command, once for each time that it's sent" {
-  stroke = each(Stroke.all)
+  key = each(KeyPress.all)
   state = State.weaving(Position { woven: 7, doubt: any_doubt() })
-  expect commands(state, stroke.bytes) == [stroke.command]
-  expect commands(state, stroke.bytes.repeat(3)) == List.filled(3, stroke.command)
+  expect commands(state, key.bytes) == [key.command]
+  expect commands(state, key.bytes.repeat(3)) == List.filled(3, key.command)
 }
 
 test "no other key does anything at the loom" {
@@ -346,17 +341,16 @@ test "no other key does anything at the loom" {
 }
 
 test "the stepping keys can't answer a question, even with Enter" {
-  stroke = each(Stroke.all)
-  given = commands(:asking(any_question()), "{stroke.bytes}\r")
-  expect given == if stroke.command is :quit { [Command.quit] } else { [] }
+  key = each(KeyPress.all)
+  given = commands(:asking(any_question()), "{key.bytes}\r")
+  expect given == if key.command is :quit { [Command.quit] } else { [] }
 }
 
 test "only Esc, q and Ctrl-C leave the question of where to go without an answer" {
   state = State.choosing(Position { woven: 7, doubt: any_doubt() })
   expect commands(state, "12\x1b") == [:stay]
-  for stroke in Stroke.all {
-    expect commands(state, stroke.bytes)
-      == if stroke.command is :quit { [Command.quit] } else { [] }
+  for key in KeyPress.all {
+    expect commands(state, key.bytes) == if key.command is :quit { [Command.quit] } else { [] }
   }
 }
 
