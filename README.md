@@ -48,13 +48,15 @@ A repeat's count, `reversed` and `tabby(…)` may come in any order, once each. 
 
     [
       [border: 3 "blue" x2 4 "blue" x2 5 "blue" x3]
-      [rose: 6 "red" x3 5 "red" x3 6 "red" x3] x5
+      [rose: 6 "red" x3 5 "red" x3 6 "red" x3] x4
       [@border] reversed
     ] tabby(1 "white" 2 "white")
 
     [@hem] x4
 
-It has 134 picks, and pick 9 reads `Press 1  tabby white`. Tabby picks take turns through rounds and from one repeat with tabby into the next, and start again at the first after a pick that has none. They go in after all reversing, and where tabbies nest, the innermost counts. A tabby pick has a number and takes a step like any other, but the repeat lines leave it out, so that they match the printed draft.
+It has 116 picks, and pick 9 reads `Press 1  tabby white`. Tabby picks take turns through rounds and from one repeat with tabby into the next, and start again at the first after a pick that has none. They go in after all reversing, and where tabbies nest, the innermost counts. A tabby pick has a number and takes a step like any other, but the repeat lines leave it out, so that they match the printed draft.
+
+Plain weave that's typed out, as the hem is, doesn't take up the tabby's turn, so check where the two meet. Here the last tabby, pick 107, is on treadle 2, and the hem begins on treadle 1. With five roses, both would be on treadle 1, which is a flaw in the ground cloth.
 
 ## The bookmark
 It's a file of two slots, each in its own block of 4,096 bytes, with a counter and a CRC-32. src/slots.stet gives the layout. The program holds an `flock` on it while it runs.

@@ -220,14 +220,23 @@ test "the overshot example in README.md" {
 
     [
       [border: 3 "blue" x2 4 "blue" x2 5 "blue" x3]
-      [rose: 6 "red" x3 5 "red" x3 6 "red" x3] x5
+      [rose: 6 "red" x3 5 "red" x3 6 "red" x3] x4
       [@border] reversed
     ] tabby(1 "white" 2 "white")
 
     [@hem] x4
     """)
-  expect picks.size == 134
+  expect picks.size == 116
   expect spelled(picks.locate(8)) == "t1" and picks.locate(8).note() == "tabby white"
+  expect spelled(picks.locate(106)) == "t2" and picks.locate(106).note() == "tabby white"
+  expect spelled(picks.locate(107)) == "3" and picks.locate(107).note() == "blue"
+  expect spelled(picks.locate(108)) == "1"
+  expect picks.locate(108).repeats
+    is [draft.Progress { name: "hem", round: 1, rounds: 4, pick: 1, picks_per_round: 2, .. }]
+
+  // The ground cloth has no flaw, since treadles 1 and 2 take turns from hem to hem.
+  treadles = List.filled_by(picks.size, index => picks.locate(index).pick.treadling())
+  expect treadles.filter(pressed => pressed is "1" | "2").join("") == "12".repeat(33)
 }
 
 test "tabby adds no depth" {
