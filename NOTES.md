@@ -35,8 +35,6 @@ None.
 - `g` asks while weaving or at "Finished", under "You're at pick 3." or "You're at the end of the draft." A quit there is an ordinary quit at that place.
 - The question about a changed draft names the pick that came next in the old one. If the new draft has no such pick, it says how many were woven.
 - Ctrl-H counts as Backspace, since some terminals send it for that key. Alt with a key counts as Esc and then that key, if the terminal sends it that way.
-- A key that's held down repeats, and each repeat is a step.
-- A key that's pressed while the program starts waits for the screen, and then has its usual meaning. That includes Ctrl-C, Ctrl-Z and the Enter that answers a question.
 
 ### Drafts
 - A draft is UTF-8 text, whose lines end in LF, CR LF or CR.

@@ -2,6 +2,20 @@
 import server/scenarios
 import ./helpers { Draft, scarf, with_loom }
 
+const sample: Str = embed "../../scarf.draft"
+
+test "the first run in README.md" with scenarios {
+  with_loom(() => {
+    draft = Draft { text: sample, picks: 184 }
+    loom = draft.start_at(1)
+    loom.expect_lines("", ["Press 1+3", "hem: round 1 of 6, pick 1 of 2"])
+    loom.press(" ", "Pick 2 of 184")
+    expect loom.has_line("Press 2+4")
+    loom.quit("  \x7fq")
+    expect draft.resume_at(3).has_line("Press 1+3")
+  })
+}
+
 test "weave, unweave, quit and resume" with scenarios {
   with_loom(() => {
     loom = scarf.start_at(1)
